@@ -1,0 +1,104 @@
+// The processor's clock and the budget counters. A scheduler chooses each step, and has to prove
+// that the step is allowed.
+import ./machine { Kind, Machine, Task, TaskId, Ticks }
+
+// What the processor does for one tick.
+pub type Step =
+  | ordinary(TaskId)
+  | confidential(TaskId)
+  | cleanup  // It wipes what confidential work left behind, which is what makes a switch slow.
+  | padding  // It idles, though a task is ready.
+  | idle     // No task is ready.
+
+// All that the processor tracks for a task.
+pub data Account {
+  left: Ticks,     // The budget that's left in this period.
+  elapsed: Ticks,  // How much of this period has passed.
+}
+
+pub type Processor {
+  pub readonly machine: Machine,
+  pub readonly accounts: List<Account>,
+  pub readonly now: Ticks,
+  pub readonly dirty: Ticks,  // The cleanup that's needed before an ordinary task can run.
+  pub readonly history: ProofOnly<List<Step>>,
+}
+  claim @history.size == @now and @accounts.size == @machine.tasks.size
+  claim @dirty == cleanup_due(@history, @machine.longest_switch)
+  claim every id, task in @machine.tasks { @accounts[id].elapsed == @now % task.period }
+  claim every id, task in @machine.tasks {
+    @accounts[id].left == task.budget - used_this_period(@history, id, task)
+  }
+
+// The number of ticks that a task has run for, in the period that the next tick belongs to.
+pub spec fn used_this_period(history: [Step], id: Int, task: Task) -> Int {
+  history[history.size - history.size % task.period..].count(step => runs(step, id))
+}
+
+spec fn runs(step: Step, id: Int) -> Bool {
+  step is :ordinary(running) | :confidential(running) and running == id
+}
+
+// Each tick of confidential work leaves one more tick of cleanup, up to the longest switch.
+pub spec fn cleanup_due(history: [Step], longest_switch: Ticks) -> Int {
+  claim result <= longest_switch
+
+  last = history.last() else return 0
+  before = cleanup_due(history[..history.size - 1], longest_switch)
+  match last {
+    :confidential(_) => min(before + 1, longest_switch)
+    :cleanup => before - 1
+    else => before
+  }
+}
+
+pub fn Processor.new(machine: Machine) -> Processor {
+  accounts = machine.tasks.map(task => Account { left: task.budget, elapsed: 0 })
+  Processor { machine, accounts, now: 0, dirty: 0, history: proof_only([]) }
+}
+
+pub fn Processor.has_budget(self, id: TaskId, kind: Kind) -> Bool {
+  id < @accounts.size and @machine.tasks[id].kind == kind and @accounts[id].left > 0
+}
+
+pub spec fn Processor.allows(self, step: Step) -> Bool {
+  match step {
+    :ordinary(id) => @has_budget(id, :ordinary) and @dirty == 0
+    :confidential(id) => @has_budget(id, :confidential)
+    :cleanup => @dirty > 0
+    :padding | :idle => true
+  }
+}
+
+pub fn Processor.dirty_after_work(self) -> Ticks { min(@dirty + 1, @machine.longest_switch) }
+
+// Spends one tick on the step, and refills the budget of each task whose period that ends.
+pub fn Processor.execute(edit self, step: Step) {
+  proved require @allows(step)
+  claim never allocates
+  claim @history == old @history + [step] and @machine == old @machine
+
+  // **Budgets.** A task only runs if it hasn't yet had its whole budget in this period.
+  claim if step is :ordinary(id) | :confidential(id) {
+    used_this_period(old @history, id, @machine.tasks[id]) < @machine.tasks[id].budget
+  }
+
+  match step {
+    :ordinary(id) => @accounts[id].left -= 1
+    :confidential(id) => {
+      @dirty = @dirty_after_work()
+      @accounts[id].left -= 1
+    }
+    :cleanup => @dirty -= 1
+    :padding | :idle => {}
+  }
+
+  for id, task in @machine.tasks {
+    edit account = @accounts[id]
+    account.elapsed += 1
+    if account.elapsed == task.period { account = Account { left: task.budget, elapsed: 0 } }
+  }
+
+  @now += 1
+  @history = proof_only(@history + [step])
+}
