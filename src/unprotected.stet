@@ -1,0 +1,42 @@
+// An everyday fixed-priority scheduler. It gives a confidential task's unused time to whoever is
+// next, and switches as fast as it can, so both show when the confidential tasks are busy.
+import ./machine { Machine, TaskId }
+import ./processor { Processor, Step, cleanup_due, used_this_period }
+
+// `has_work` says which confidential tasks want to run. An ordinary task always wants to, until its
+// budget is gone.
+pub fn next_step(processor: Processor, has_work: [Bool]) -> Step {
+  require has_work.size == processor.accounts.size
+  claim processor.allows(result)
+  claim result == step_after(processor.machine, processor.history, has_work)
+
+  for id, task in processor.machine.tasks {
+    if processor.accounts[id].left == 0 { continue }
+    match task.kind {
+      :ordinary => return if processor.dirty > 0 { :cleanup } else { :ordinary(id) }
+      :confidential => if has_work[id] { return :confidential(id) }
+    }
+  }
+
+  // Cleaning up in spare time saves the next ordinary task from waiting for it.
+  if processor.dirty > 0 { :cleanup } else { :idle }
+}
+
+// The same choice, worked out from all the earlier steps and not from counters.
+pub spec fn step_after(machine: Machine, history: [Step], has_work: [Bool]) -> Step {
+  is_dirty = cleanup_due(history, machine.longest_switch) > 0
+  first =
+    range_list(0, machine.tasks.size).find_where(id => is_ready(machine, history, has_work, id))
+  if first is some(id) {
+    if machine.tasks[id].kind == :confidential { return :confidential(id) }
+    if not is_dirty { return :ordinary(id) }
+  }
+
+  if is_dirty { :cleanup } else { :idle }
+}
+
+spec fn is_ready(machine: Machine, history: [Step], has_work: [Bool], id: Int) -> Bool {
+  task = machine.tasks.get(id) else return false
+  used_this_period(history, id, task) < task.budget
+    and (task.kind == :ordinary or has_work.get(id) == true)
+}
