@@ -61,6 +61,12 @@ pub fn Processor.has_budget(self, id: TaskId, kind: Kind) -> Bool {
   id < @accounts.size and @machine.tasks[id].kind == kind and @accounts[id].left > 0
 }
 
+// `has_work` says which confidential tasks want to run. An ordinary task always wants to, until its
+// budget is gone.
+pub fn Processor.is_ready(self, id: TaskId, has_work: [Bool]) -> Bool {
+  @accounts[id].left > 0 and (@machine.tasks[id].kind == :ordinary or has_work[id])
+}
+
 pub spec fn Processor.allows(self, step: Step) -> Bool {
   match step {
     :ordinary(id) => @has_budget(id, :ordinary) and @dirty == 0

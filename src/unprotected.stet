@@ -1,20 +1,19 @@
 // An everyday fixed-priority scheduler. It gives a confidential task's unused time to whoever is
 // next, and switches as fast as it can, so both show when the confidential tasks are busy.
-import ./machine { Machine, TaskId }
+import ./machine { Machine }
 import ./processor { Processor, Step, cleanup_due, used_this_period }
 
-// `has_work` says which confidential tasks want to run. An ordinary task always wants to, until its
-// budget is gone.
+// Chooses the step for the next tick. `has_work` says which confidential tasks want to run.
 pub fn next_step(processor: Processor, has_work: [Bool]) -> Step {
   require has_work.size == processor.accounts.size
   claim processor.allows(result)
   claim result == step_after(processor.machine, processor.history, has_work)
 
   for id, task in processor.machine.tasks {
-    if processor.accounts[id].left == 0 { continue }
+    if not processor.is_ready(id, has_work) { continue }
     match task.kind {
       :ordinary => return if processor.dirty > 0 { :cleanup } else { :ordinary(id) }
-      :confidential => if has_work[id] { return :confidential(id) }
+      :confidential => return :confidential(id)
     }
   }
 
