@@ -10,6 +10,12 @@ pub type Step =
   | padding  // It idles, though a task is ready.
   | idle     // No task is ready.
 
+// The ordinary task that runs in this tick, and so gets to read the clock. All other steps look
+// the same to ordinary tasks.
+pub fn Step.observer(self) -> TaskId? {
+  if self is :ordinary(id) { id } else { none }
+}
+
 // All that the processor tracks for a task.
 pub data Account {
   left: Ticks,     // The budget that's left in this period.
@@ -32,11 +38,14 @@ pub type Processor {
 
 // The number of ticks that a task has run for, in the period that the next tick belongs to.
 pub spec fn used_this_period(history: [Step], id: Int, task: Task) -> Int {
-  history[history.size - history.size % task.period..].count(step => runs(step, id))
+  history[history.size - history.size % task.period..].count(step => runs(step, id, task.kind))
 }
 
-spec fn runs(step: Step, id: Int) -> Bool {
-  step is :ordinary(running) | :confidential(running) and running == id
+pub spec fn runs(step: Step, id: Int, kind: Kind) -> Bool {
+  match kind {
+    :ordinary => step is :ordinary(running) and running == id
+    :confidential => step is :confidential(running) and running == id
+  }
 }
 
 // Each tick of confidential work leaves one more tick of cleanup, up to the longest switch.
@@ -88,6 +97,9 @@ pub fn Processor.execute(edit self, step: Step) {
   claim if step is :ordinary(id) | :confidential(id) {
     used_this_period(old @history, id, @machine.tasks[id]) < @machine.tasks[id].budget
   }
+
+  // **A clean switch.** An ordinary task never finds what confidential work left behind.
+  claim if step is :ordinary(_) { cleanup_due(old @history, @machine.longest_switch) == 0 }
 
   match step {
     :ordinary(id) => @accounts[id].left -= 1

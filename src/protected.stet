@@ -4,9 +4,22 @@
 // unprotected scheduler does when every confidential task always has work. That run depends only on
 // the declarations. The gaps between those ticks are filled with the confidential work that there
 // really is, then with its cleanup, and last with padding.
-import ./machine { Machine, Ticks }
-import ./processor { Processor, Step }
+import ./machine { Kind, Machine, TaskId, Ticks }
+import ./processor { Processor, Step, used_this_period }
 import ./unprotected
+
+// The first steps of the busiest run.
+pub spec fn busiest_run(machine: Machine, ticks: Int) -> [Step] {
+  claim result.size == max(ticks, 0)
+
+  if ticks <= 0 { return [] }
+  before = busiest_run(machine, ticks - 1)
+  before + [unprotected.step_after(machine, before, machine.tasks.map(_ => true))]
+}
+
+pub spec fn busiest_step(machine: Machine, tick: Int) -> Step {
+  unprotected.step_after(machine, busiest_run(machine, tick), machine.tasks.map(_ => true))
+}
 
 pub type Kernel {
   pub readonly processor: Processor,
@@ -15,6 +28,21 @@ pub type Kernel {
   // next ordinary tick. It never hears about real work.
   scout: Processor,
   all_busy: List<Bool>,
+}
+  claim @scout.machine == @processor.machine and plays_busiest_run(@scout, @all_busy)
+  claim every tick in @processor.now..@scout.now {
+    busiest_step(@processor.machine, tick) is not :ordinary(_)
+  }
+  claim @processor.now + @processor.dirty <= @scout.now
+  claim keeps_ordinary_ticks(@processor.machine, @processor.history)
+
+spec fn plays_busiest_run(scout: Processor, all_busy: [Bool]) -> Bool {
+  all_busy == scout.machine.tasks.map(_ => true)
+    and scout.history == busiest_run(scout.machine, scout.now)
+}
+
+spec fn keeps_ordinary_ticks(machine: Machine, history: [Step]) -> Bool {
+  every tick, step in history { step.observer() == busiest_step(machine, tick).observer() }
 }
 
 pub fn Kernel.new(machine: Machine) -> Kernel {
@@ -29,29 +57,71 @@ pub fn Kernel.new(machine: Machine) -> Kernel {
 pub fn Kernel.tick(edit self, has_work: [Bool]) -> Step {
   require has_work.size == @processor.accounts.size
   claim never allocates
+  spec start = (old @processor)
+  spec busiest = busiest_step(start.machine, start.now)
+  claim @processor.history == start.history + [result] and @processor.machine == start.machine
+
+  // **Secrecy.** Which ordinary task runs, if any, depends only on the declarations and the clock.
+  claim result.observer() == busiest.observer()
+
+  // **No needless padding.** An ordinary task only waits through a tick that busy confidential
+  // tasks would have taken, so getting that tick would have told it that they aren't that busy.
+  claim if result is not :ordinary(_) and has_ready(start, has_work, :ordinary) {
+    busiest is :confidential(_) | :cleanup
+  }
+
+  // Confidential work only waits for an ordinary task that runs now, or that's due before the
+  // cleanup could be over.
+  claim if result is not :confidential(_) and has_ready(start, has_work, :confidential) {
+    any tick in start.now..=start.now + start.dirty_after_work() {
+      busiest_step(start.machine, tick) is :ordinary(_)
+    }
+  }
+
+  // A tick that's lost while any task is ready is reported as padding, and no other tick is.
+  claim if result is :padding | :idle {
+    (result is :padding)
+      == (has_ready(start, has_work, :ordinary) or has_ready(start, has_work, :confidential))
+  }
+
+  // Confidential tasks run only when they have work, and in order of priority.
+  claim if result is :confidential(id) { is_first_confidential(start, has_work, id) }
 
   // Cleanup grows by at most one tick in each tick, so two steps keep the scout far enough ahead.
   look_ahead(edit @scout, @all_busy)
   look_ahead(edit @scout, @all_busy)
 
   gap = @scout.now - @processor.now
+  prove gap >= start.dirty + 2 or busiest_step(start.machine, @scout.now) is :ordinary(_)
   step = if gap > 0 {
     fill_gap(@processor, has_work, ticks_after: gap - 1)
   } else {
     advance(edit @scout, @all_busy)
   }
 
+  proof ordinary_budgets_agree(start.machine, start.history)
   @processor.execute(step)
   step
 }
 
 // Moves the scout on by a tick, unless that tick is an ordinary task's.
 fn look_ahead(edit scout: Processor, all_busy: [Bool]) {
+  proved require plays_busiest_run(scout, all_busy)
+  claim plays_busiest_run(scout, all_busy) and scout.machine == old scout.machine
+  claim scout.now
+    == old scout.now
+      + if busiest_step(scout.machine, old scout.now) is :ordinary(_) { 0 } else { 1 }
+
   step = unprotected.next_step(scout, all_busy)
   if step is not :ordinary(_) { scout.execute(step) }
 }
 
 fn advance(edit scout: Processor, all_busy: [Bool]) -> Step {
+  proved require plays_busiest_run(scout, all_busy)
+  claim plays_busiest_run(scout, all_busy) and scout.machine == old scout.machine
+  claim scout.now == old scout.now + 1
+  claim result == busiest_step(scout.machine, old scout.now) and (old scout).allows(result)
+
   step = unprotected.next_step(scout, all_busy)
   scout.execute(step)
   step
@@ -59,6 +129,19 @@ fn advance(edit scout: Processor, all_busy: [Bool]) -> Step {
 
 // Chooses the step for a tick that no ordinary task gets. Nor does one get the next `ticks_after`.
 fn fill_gap(processor: Processor, has_work: [Bool], ticks_after: Ticks) -> Step {
+  require has_work.size == processor.accounts.size
+  claim processor.allows(result) and result is not :ordinary(_)
+  claim (result is :confidential(_))
+    == (has_ready(processor, has_work, :confidential)
+      and processor.dirty_after_work() <= ticks_after)
+  claim if result is :confidential(id) { is_first_confidential(processor, has_work, id) }
+  claim if result is :padding | :idle {
+    processor.dirty == 0
+      and (result is :padding)
+        == (has_ready(processor, has_work, :ordinary)
+          or has_ready(processor, has_work, :confidential))
+  }
+
   var is_anyone_ready = false
   for id, task in processor.machine.tasks {
     if not processor.is_ready(id, has_work) { continue }
@@ -70,4 +153,25 @@ fn fill_gap(processor: Processor, has_work: [Bool], ticks_after: Ticks) -> Step 
   }
 
   if processor.dirty > 0 { :cleanup } else if is_anyone_ready { :padding } else { :idle }
+}
+
+spec fn has_ready(processor: Processor, has_work: [Bool], kind: Kind) -> Bool {
+  any id, task in processor.machine.tasks { task.kind == kind and processor.is_ready(id, has_work) }
+}
+
+spec fn is_first_confidential(processor: Processor, has_work: [Bool], id: TaskId) -> Bool {
+  processor.is_ready(id, has_work) and every higher in 0..id {
+    processor.machine.tasks[higher].kind == :ordinary or not processor.is_ready(higher, has_work)
+  }
+}
+
+// An ordinary task that has had the same ticks as in the busiest run has the same budget left.
+proof fn ordinary_budgets_agree(machine: Machine, history: [Step]) {
+  require keeps_ordinary_ticks(machine, history)
+  claim every id, task in machine.tasks {
+    if task.kind == :ordinary {
+      used_this_period(history, id, task)
+        == used_this_period(busiest_run(machine, history.size), id, task)
+    }
+  }
 }
