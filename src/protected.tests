@@ -1,3 +1,4 @@
+import ./machine { Task }
 import ./samples { confidential, letter, ordinary, work_at }
 
 fn schedule(machine: Machine, work: [Str], ticks: Int) -> Text {
@@ -53,4 +54,94 @@ test "with no ordinary task, late work runs at once" {
 
 test "a machine with no tasks idles" {
   expect schedule(Machine { tasks: [], longest_switch: 2 }, [], 3) == "..."
+}
+
+// The tests below judge whole runs by their steps alone, and use none of the kernel's counters.
+
+type Small = Int where 1 <= it <= 9
+type Switch = Int where 0 <= it <= 4
+data Drawn { kind: Kind, budget: Small, period: Small, first_work: u64, second_work: u64 }
+type DrawnTasks = List<Drawn> where it.size <= 5
+
+const run_length = 64  // Each bit of a `first_work` or a `second_work` is one tick.
+
+fn machine_of(drawn: [Drawn], longest_switch: Ticks) -> Machine {
+  tasks = drawn.map(task => Task { kind: task.kind, budget: task.budget, period: task.period })
+  Machine { tasks, longest_switch }
+}
+
+fn steps_of(machine: Machine, work: [u64]) -> List<Step> {
+  var kernel = Kernel(machine), steps = List<Step>()
+  for tick in 0..run_length {
+    steps.push(kernel.tick(work.map(bits => (bits >> tick) & 1 == 1)))
+  }
+
+  steps
+}
+
+fn ticks_so_far(steps: [Step], task: Task, step: Step) -> Int {
+  steps[steps.size / task.period * task.period..].count(earlier => earlier == step)
+}
+
+// A slow model of a fixed-priority kernel whose confidential tasks never rest.
+fn model_of_busiest_run(machine: Machine) -> List<Step> {
+  var steps = List<Step>(), dirty = 0
+  for _ in 0..run_length {
+    var step: Step = :idle
+    for id, task in reverse machine.tasks {
+      own: Step = if task.kind == :ordinary { :ordinary(id) } else { :confidential(id) }
+      if ticks_so_far(steps, task, own) < task.budget { step = own }
+    }
+
+    if step is :confidential(_) {
+      dirty = min(dirty + 1, machine.longest_switch)
+    } else if dirty > 0 {
+      dirty -= 1
+      step = :cleanup
+    }
+
+    steps.push(step)
+  }
+
+  steps
+}
+
+test "two activities look the same to ordinary tasks" (drawn: DrawnTasks, switch: Switch) {
+  machine = machine_of(drawn, switch)
+  first = steps_of(machine, drawn.map(task => task.first_work))
+  second = steps_of(machine, drawn.map(task => task.second_work))
+  for tick in 0..run_length {
+    if first[tick] is :ordinary(_) or second[tick] is :ordinary(_) {
+      expect first[tick] == second[tick]
+    }
+  }
+}
+
+test "no period has more confidential work than its budget" (drawn: DrawnTasks, switch: Switch) {
+  steps = steps_of(machine_of(drawn, switch), drawn.map(task => task.first_work))
+  for id, task in drawn {
+    for period in steps.chunks(task.period) {
+      expect period.count(step => step == :confidential(id)) <= task.budget
+    }
+  }
+}
+
+test "ordinary tasks lose only what busy confidential ones would take" (
+  drawn: DrawnTasks,
+  switch: Switch,
+) {
+  machine = machine_of(drawn, switch)
+  busiest = model_of_busiest_run(machine)
+  for tick, step in steps_of(machine, drawn.map(task => task.first_work)) {
+    if busiest[tick] is :ordinary(_) { expect step == busiest[tick] }
+  }
+}
+
+test "nothing is padded on a machine with only one kind of task" (
+  drawn: DrawnTasks,
+  kind: Kind,
+  switch: Switch,
+) {
+  machine = machine_of(drawn.map(task => Drawn { ..task, kind }), switch)
+  expect not steps_of(machine, drawn.map(task => task.first_work)).has(:padding)
 }
