@@ -122,9 +122,7 @@ fn advance(edit scout: Processor, all_busy: [Bool]) -> Step {
   claim scout.now == old scout.now + 1
   claim result == busiest_step(scout.machine, old scout.now) and (old scout).allows(result)
 
-  step = unprotected.next_step(scout, all_busy)
-  scout.execute(step)
-  step
+  unprotected.tick(edit scout, all_busy)
 }
 
 // Chooses the step for a tick that no ordinary task gets. Nor does one get the next `ticks_after`.

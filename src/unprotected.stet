@@ -21,7 +21,14 @@ pub fn next_step(processor: Processor, has_work: [Bool]) -> Step {
   if processor.dirty > 0 { :cleanup } else { :idle }
 }
 
-// The same choice, worked out from all the earlier steps and not from counters.
+// Chooses the next step and executes it.
+pub fn tick(edit processor: Processor, has_work: [Bool]) -> Step {
+  step = next_step(processor, has_work)
+  processor.execute(step)
+  step
+}
+
+// The same choice as `next_step`'s, worked out from all the earlier steps and not from counters.
 pub spec fn step_after(machine: Machine, history: [Step], has_work: [Bool]) -> Step {
   is_dirty = cleanup_due(history, machine.longest_switch) > 0
   first =

@@ -2,10 +2,8 @@ import ./samples { confidential, letter, ordinary, work_at }
 
 fn schedule(machine: Machine, work: [Str], ticks: Int) -> Text {
   var processor = Processor(machine), letters = ""
-  for tick in 0..ticks {
-    step = next_step(processor, work_at(work, tick))
-    processor.execute(step)
-    letters.push_char(letter(step))
+  for now in 0..ticks {
+    letters.push_char(letter(tick(edit processor, work_at(work, now))))
   }
 
   letters
