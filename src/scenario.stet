@@ -1,0 +1,126 @@
+// Reads a scenario, which describes a machine and some private activities to try on it.
+//
+//     switch 2
+//     confidential ballots budget 5 period 20
+//     ordinary payroll budget 6 period 20
+//     activity vote
+//       job ballots at 0 work 4 every 20
+import ./machine { Kind, Length, Machine, Task, TaskId, Ticks }
+import ./workload { Job }
+
+pub data Scenario { machine: Machine, task_names: List<Text>, activities: Map<Text, List<Job>> }
+
+pub table Problem    | message: Str {
+  unknown_line       | "expected switch, ordinary, confidential, activity or job"
+  bad_switch         | "expected `switch TICKS`"
+  bad_task           | "expected a name, and then `budget TICKS period TICKS`"
+  bad_activity       | "expected `activity NAME`"
+  bad_job            | "expected `job TASK at TICK work TICKS`, which may end with `every TICKS`"
+  bad_number         | "expected a whole number from 0 to 2^56"
+  zero               | "a budget, a period, a job's work and its interval can't be 0"
+  bad_name           | "a name can't have control characters"
+  budget_over_period | "the budget is longer than the period"
+  second_switch      | "there's already a switch line"
+  second_task        | "there's already a task with this name"
+  second_activity    | "there's already an activity with this name"
+  no_activity        | "a job needs an activity line above it"
+  unknown_task       | "no task with this name is declared above"
+  ordinary_job       | "only confidential tasks take jobs"
+}
+
+pub type Error = bad_line(Int, Problem) | no_switch
+
+pub fn Error.message(self) -> Text {
+  match self {
+    :bad_line(number, problem) => "line {number}: {problem.message}"
+    :no_switch => "there's no switch line, such as `switch 2`"
+  }
+}
+
+// The lines that have been read so far.
+type Draft {
+  longest_switch: Ticks? = none,
+  tasks: List<Task> = [],
+  task_ids: Map<Text, TaskId> = Map(),
+  activities: Map<Text, List<Job>> = Map(),
+  activity: Text? = none,  // The one that jobs are being added to.
+}
+
+pub fn parse(text: Str) -> Scenario {
+  var draft = Draft {}
+  for index, line in text.trim_prefix("\u{feff}").lines() {
+    (content, _comment) = line.cut('#')
+    draft.add_line(content.words().list()) catch problem { fail Error.bad_line(index + 1, problem) }
+  }
+
+  longest_switch = draft.longest_switch else fail Error.no_switch
+  Scenario {
+    machine: Machine { tasks: draft.tasks, longest_switch },
+    task_names: draft.task_ids.keys(),
+    activities: draft.activities,
+  }
+}
+
+fn Draft.add_line(edit self, words: [Str]) {
+  match words {
+    [] => {}
+    ["switch", ..] => @set_switch(words[1..])
+    ["ordinary", ..] => @add_task(:ordinary, words[1..])
+    ["confidential", ..] => @add_task(:confidential, words[1..])
+    ["activity", ..] => @add_activity(words[1..])
+    ["job", ..] => @add_job(words[1..])
+    else => fail Problem.unknown_line
+  }
+}
+
+fn Draft.set_switch(edit self, words: [Str]) {
+  [ticks] = words else fail Problem.bad_switch
+  if @longest_switch is not none { fail Problem.second_switch }
+  @longest_switch = parse_ticks(ticks)
+}
+
+fn Draft.add_task(edit self, kind: Kind, words: [Str]) {
+  [name, "budget", budget, "period", period] = words else fail Problem.bad_task
+  check_name(name)
+  if @task_ids.has(name) { fail Problem.second_task }
+
+  task = Task { kind, budget: parse_length(budget), period: parse_length(period) }
+  if task.budget > task.period { fail Problem.budget_over_period }
+  @task_ids[name] = @tasks.size
+  @tasks.push(task)
+}
+
+fn Draft.add_activity(edit self, words: [Str]) {
+  [name] = words else fail Problem.bad_activity
+  check_name(name)
+  if @activities.has(name) { fail Problem.second_activity }
+
+  @activities[name] = []
+  @activity = name
+}
+
+fn Draft.add_job(edit self, words: [Str]) {
+  [name, "at", at, "work", work, ..] = words else fail Problem.bad_job
+  interval: Length? = match words[5..] {
+    [] => none
+    ["every", ticks] => parse_length(ticks)
+    else => fail Problem.bad_job
+  }
+
+  activity = @activity else fail Problem.no_activity
+  task = @task_ids.get(name) else fail Problem.unknown_task
+  if @tasks[task].kind == :ordinary { fail Problem.ordinary_job }
+  @activities[activity].push(Job { task, at: parse_ticks(at), work: parse_length(work), interval })
+}
+
+// Names are printed in reports, so one mustn't be able to control the terminal.
+fn check_name(name: Str) {
+  if name.chars.any(char => char.is_unsafe_to_print()) { fail Problem.bad_name }
+}
+
+fn parse_ticks(word: Str) -> Ticks {
+  number = word.parse_digits(10) else fail Problem.bad_number
+  Ticks.of(number) else fail Problem.bad_number
+}
+
+fn parse_length(word: Str) -> Length { Length.of(parse_ticks(word)) else fail Problem.zero }

@@ -1,0 +1,77 @@
+import ./samples { confidential, ordinary }
+
+const sample: Str = """
+  # The first task has the highest priority.
+  switch 2
+  ordinary mail budget 2 period 10
+  confidential wählen budget 5 period 20  # A comment can follow a line.
+
+  activity nothing
+  activity vote
+    job wählen at 0 work 4 every 20
+    job wählen at 7 work 1
+  """
+
+test "a scenario is read, whatever its line ends" {
+  text = each(copy sample, sample.replace("\n", "\r\n"), "\u{feff}{sample}\n")
+  scenario = parse(text)
+  expect scenario.machine
+    == Machine { tasks: [ordinary(2, 10), confidential(5, 20)], longest_switch: 2 }
+  expect scenario.task_names == ["mail", "wählen"]
+  expect scenario.activities.keys() == ["nothing", "vote"]
+  expect scenario.activities["nothing"].is_empty()
+  expect scenario.activities["vote"]
+    == [Job { task: 1, at: 0, work: 4, interval: 20 }, Job { task: 1, at: 7, work: 1 }]
+}
+
+fn problem_with(last_line: Str) -> Problem? {
+  _ = parse("{sample}\n{last_line}") catch e {
+    :bad_line(10, problem) = e else panic("the wrong line was blamed")
+    return problem
+  }
+
+  none
+}
+
+test "each mistake is refused, with its line number" {
+  expect problem_with("task x") == :unknown_line
+  expect problem_with("switch") == :bad_switch
+  expect problem_with("switch 3") == :second_switch
+  expect problem_with("ordinary x period 2 budget 1") == :bad_task
+  expect problem_with("ordinary x budget 3 period 2") == :budget_over_period
+  expect problem_with("ordinary x budget 0 period 2") == :zero
+  expect problem_with("ordinary x budget -1 period 2") == :bad_number
+  expect problem_with("confidential mail budget 1 period 2") == :second_task
+  expect problem_with("confidential \u{1b}[2J budget 1 period 2") == :bad_name
+  expect problem_with("activity two words") == :bad_activity
+  expect problem_with("activity vote") == :second_activity
+  expect problem_with("job wählen at 1") == :bad_job
+  expect problem_with("job wählen at 1 work 1 every") == :bad_job
+  expect problem_with("job wählen at 1 work 1 every 0") == :zero
+  expect problem_with("job nobody at 1 work 1") == :unknown_task
+  expect problem_with("job mail at 1 work 1") == :ordinary_job
+  expect parse("confidential x budget 1 period 1\njob x at 0 work 1") fails :bad_line(
+    2,
+    :no_activity,
+  )
+  expect parse("") fails :no_switch
+}
+
+test "numbers go up to 2^56" {
+  expect problem_with("job wählen at {1 << 56} work {1 << 56}") is none
+  expect problem_with("job wählen at {(1 << 56) + 1} work 1") == :bad_number
+  expect problem_with("job wählen at 99999999999999999999 work 1") == :bad_number
+}
+
+test "a damaged scenario is refused, or is one that can be run" (position: u16, new_byte: u8?) {
+  var bytes = copy sample.bytes
+  index = Int(position) % bytes.size
+  if new_byte is some(byte) { bytes[index] = byte } else { bytes.truncate(index) }
+  scenario = parse(bytes.utf8_lossy()) catch _ { return }
+
+  tasks = scenario.machine.tasks
+  expect scenario.task_names.size == tasks.size
+  for _, jobs in scenario.activities {
+    expect jobs.all(job => tasks[job.task].kind == :confidential)
+  }
+}
