@@ -1,8 +1,8 @@
 // What a machine's tasks declare. All of it is public, so ordinary tasks may know it.
 
 pub type Ticks = Size
-pub type Length = Size where it >= 1  // A number of ticks that can't be zero.
-pub type TaskId = Size                // A position in `Machine.tasks`.
+pub type Length = Int where 1 <= it <= 1 << 56  // A number of ticks that can't be zero.
+pub type TaskId = Size                          // A position in `Machine.tasks`.
 
 pub type Kind = ordinary | confidential
 

@@ -9,7 +9,7 @@ data Arrival { due: Int, job: Job }
 
 pub type Workload {
   arrivals: Heap<Arrival>,
-  pub readonly backlog: List<i128>,  // A job that repeats can pile up more than an Int holds.
+  backlog: List<i128>,  // A job that repeats can pile up more than an Int holds.
   pub readonly has_work: List<Bool>,
 }
 
