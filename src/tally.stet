@@ -1,0 +1,70 @@
+// Measures where a run's time goes.
+import ./machine { Machine, TaskId, Ticks }
+import ./processor { Step }
+import ./run { Run }
+
+pub data Tally {
+  ran: List<Ticks>,     // For each task.
+  wanted: List<Ticks>,  // For each task, the ticks in which it had work, whether or not it ran.
+  cleanup: Ticks = 0,
+  budget_padding: Ticks = 0,  // In place of confidential work.
+  switch_padding: Ticks = 0,  // In place of cleanup, or of work that there's no time to clean up.
+  idle: Ticks = 0,
+}
+
+pub fn Tally.new(machine: Machine) -> Tally {
+  Tally { ran: machine.tasks.map(_ => 0), wanted: machine.tasks.map(_ => 0) }
+}
+
+pub fn Tally.padding(self) -> Int { @budget_padding + @switch_padding }
+
+pub fn Tally.waited(self, task: TaskId) -> Int { @wanted[task] - @ran[task] }
+
+// The counts are those of these steps, so each tick is counted once, under the right heading.
+pub spec fn Tally.describes(self, history: [Step]) -> Bool {
+  @ran.sum() + @cleanup + @budget_padding + @switch_padding + @idle == history.size
+    and @budget_padding + @switch_padding == history.count(step => step == :padding)
+    and @cleanup == history.count(step => step == :cleanup)
+    and @idle == history.count(step => step == :idle)
+}
+
+// Simulates a tick of the run and counts it. `busiest` is the busiest run's step in the same tick,
+// which is what any padding stands in for.
+pub fn Tally.measure_tick(edit self, edit run: Run, busiest: Step) -> Step {
+  claim if (old self).describes((old run).processor().history) {
+    @describes(run.processor().history)
+  }
+
+  for id, task in run.processor().machine.tasks {
+    has_work = match task.kind {
+      :ordinary => run.processor().accounts[id].left > 0
+      :confidential => run.workload.has_work[id]
+    }
+
+    @wanted[id] += Int(has_work)
+  }
+
+  step = run.tick()
+  match step {
+    :ordinary(id) | :confidential(id) => @ran[id] += 1
+    :cleanup => @cleanup += 1
+    :padding if busiest is :confidential(_) => @budget_padding += 1
+    :padding => @switch_padding += 1
+    :idle => @idle += 1
+  }
+
+  step
+}
+
+// The work that ordinary tasks had to drop, because a period ended before they got their budget.
+pub fn Tally.dropped(self, run: Run) -> i128 {
+  processor = run.processor()
+  var dropped = i128(0)
+  for id, task in processor.machine.tasks {
+    if task.kind != :ordinary { continue }
+    granted = i128(processor.now / task.period + 1) * task.budget
+    dropped += granted - @ran[id] - processor.accounts[id].left
+  }
+
+  dropped
+}
