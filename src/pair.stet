@@ -1,0 +1,92 @@
+// Runs two private activities side by side, to see whether ordinary tasks can tell them apart.
+import ./machine { Machine, TaskId, Ticks }
+import ./processor { Processor, Step }
+import ./run { Policy, Run }
+import ./tally { Tally }
+import ./unprotected
+import ./workload { Job }
+
+pub data Side { run: Run, tally: Tally }
+
+// At this tick, these ordinary tasks ran in the two runs.
+pub data Difference { tick: Ticks, first: TaskId?, second: TaskId? }
+
+pub type Pair {
+  pub readonly first: Side,
+  pub readonly second: Side,
+  pub readonly differences: Ticks = 0,
+  pub readonly earliest: Difference? = none,
+}
+  claim @first.run.policy() == @second.run.policy()
+  claim @first.run.processor().machine == @second.run.processor().machine
+  claim @first.run.processor().now == @second.run.processor().now
+  claim @first.tally.describes(history(@first)) and @second.tally.describes(history(@second))
+
+  // Every difference that an ordinary task could see is counted.
+  claim @differences == count_differences(history(@first), history(@second))
+  claim (@earliest is none) == (@differences == 0)
+
+  // **Secrecy.** With protection there's never one, whatever the two activities are.
+  claim if @first.run.policy() == :protected { @differences == 0 }
+
+spec fn history(side: Side) -> [Step] { side.run.processor().history }
+
+spec fn count_differences(first: [Step], second: [Step]) -> Int {
+  claim result >= 0
+
+  last_of_first = first.last() else return 0
+  last_of_second = second.last() else return 0
+  count_differences(first[..first.size - 1], second[..second.size - 1])
+    + if last_of_first.observer() == last_of_second.observer() { 0 } else { 1 }
+}
+
+pub fn Pair.new(machine: Machine, policy: Policy, first: [Job], second: [Job]) -> Pair {
+  claim result.first.run.policy() == policy
+
+  Pair {
+    first: Side { run: Run(machine, policy, first), tally: Tally(machine) },
+    second: Side { run: Run(machine, policy, second), tally: Tally(machine) },
+  }
+}
+
+// Simulates a tick of both runs, and returns their steps. `busiest` is the busiest run's step.
+pub fn Pair.tick(edit self, busiest: Step) -> (Step, Step) {
+  claim @first.run.policy() == (old self).first.run.policy()
+  claim @first.run.processor().now == (old self).first.run.processor().now + 1
+
+  tick = @first.run.processor().now
+  first = @first.tally.measure_tick(edit @first.run, busiest)
+  second = @second.tally.measure_tick(edit @second.run, busiest)
+  if first.observer() != second.observer() {
+    @differences += 1
+    if @earliest is none {
+      @earliest = Difference { tick, first: first.observer(), second: second.observer() }
+    }
+  }
+
+  (first, second)
+}
+
+// The same two activities, without the protection and with it.
+pub data Comparison { unprotected: Pair, protected: Pair }
+
+pub fn compare(machine: Machine, first: [Job], second: [Job], ticks: Ticks) -> Comparison {
+  claim result.unprotected.first.run.processor().now == ticks
+  claim result.protected.first.run.processor().now == ticks
+  claim result.protected.differences == 0
+
+  var open = Pair(machine, :unprotected, first, second)
+  var hidden = Pair(machine, :protected, first, second)
+  var busiest = Processor(machine)
+  all_busy = machine.tasks.map(_ => true)
+  for tick in 0..ticks {
+    invariant open.first.run.processor().now == tick and hidden.first.run.processor().now == tick
+    invariant hidden.first.run.policy() == :protected
+
+    step = unprotected.tick(edit busiest, all_busy)
+    _ = open.tick(step)
+    _ = hidden.tick(step)
+  }
+
+  Comparison { unprotected: open, protected: hidden }
+}
