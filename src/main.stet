@@ -3,7 +3,9 @@ import cli
 import io
 import system
 import ./machine { Length }
+import ./pair
 import ./readings
+import ./report
 import ./run { Policy, Run }
 import ./scenario { Scenario }
 import ./workload { Job }
@@ -12,7 +14,14 @@ import ./workload { Job }
 data Options { command: Command }
 
 type Command =
-  | observe(scenario: cli.FileOrDash, activity: Text, Observe)  // list ordinary clock readings
+  // Runs two activities with and without protection.
+  | compare(scenario: cli.FileOrDash, first: Text, second: Text, Compare)
+  // Lists the clock readings that ordinary tasks get.
+  | observe(scenario: cli.FileOrDash, activity: Text, Observe)
+
+data Compare {
+  ticks: Length = 1000,  // how long to simulate
+}
 
 data Observe {
   ticks: Length = 1000,  // how long to simulate
@@ -35,6 +44,13 @@ fn jobs_of(loaded: Scenario, activity: Str) -> [Job] {
     else fail BadInput { message: "the scenario has no activity named {activity}" }
 }
 
+fn compare(loaded: Scenario, first: Str, second: Str, options: Compare) {
+  comparison =
+    pair.compare(loaded.machine, jobs_of(loaded, first), jobs_of(loaded, second), options.ticks)
+  names = report.Names { tasks: loaded.task_names, first, second }
+  io.with_stdout(add => add(report.render(comparison, names)))
+}
+
 fn observe(loaded: Scenario, activity: Str, options: Observe) {
   policy: Policy = if options.unprotected { :unprotected } else { :protected }
   var run = Run(loaded.machine, policy, jobs_of(loaded, activity))
@@ -47,6 +63,7 @@ fn observe(loaded: Scenario, activity: Str, options: Observe) {
 
 fn execute(command: Command) {
   match command {
+    :compare(file, first, second, options) => compare(load(file), first, second, options)
     :observe(file, activity, options) => observe(load(file), activity, options)
   }
 }

@@ -36,10 +36,52 @@ test "observe shows the leak when the protection is off" with scenarios {
   })
 }
 
+// The four runs are accc..a....., aBB~~cacc..., a=====accc.. and aBB~~=accc..
+test "compare reports the leak, and what it costs to close it" with scenarios {
+  expected = """
+    Without protection, ordinary tasks see a difference in 6 of 12 ticks.
+    The first is at tick 1, when payroll runs in quiet and no ordinary task runs in vote.
+
+    With protection, ordinary tasks see the same schedule and clock readings for 12 ticks.
+
+                                       unprotected  unprotected  protected  protected
+    Ticks spent on                           quiet         vote      quiet       vote
+      mail                                       2            2          2          2
+      ballots                                    0            2          0          2
+      payroll                                    3            3          3          3
+      cleanup                                    0            2          0          2
+      padding for unused budget                  0            0          3          0
+      padding for a switch                       0            0          2          1
+      nothing ready                              7            3          2          2
+    Ticks spent waiting
+      mail                                       0            0          0          0
+      ballots                                    0            1          0          1
+      payroll                                    1            6          7          7
+    Ticks lost at the end of a period
+      ordinary work                              0            0          0          0
+
+    Privacy costs 5 idle ticks (41.7%) in quiet, and 1 idle tick (8.3%) in vote.
+
+    """
+  with_tool(() => {
+    expect run_command("compare office quiet vote --ticks 12") == CommandResult { stdout: expected }
+  })
+}
+
+test "an activity can't be told from itself" with scenarios {
+  with_tool(() => {
+    expect run_command("compare office vote vote --ticks 1").stdout.starts_with(
+      "Without protection, ordinary tasks see the same schedule and clock readings for 1 tick."
+    )
+  })
+}
+
 test "wrong input is explained, and exits with 2" with scenarios {
   with_tool(() => {
     expect run_command("observe missing vote") == refusal(`"missing": no such file or folder`)
     expect run_command("observe office party")
+      == refusal("the scenario has no activity named party")
+    expect run_command("compare office vote party")
       == refusal("the scenario has no activity named party")
     expect run_command("observe - vote", input: "\nswitch")
       == refusal("-: line 2: expected `switch TICKS`")
