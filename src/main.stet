@@ -2,7 +2,8 @@
 import cli
 import io
 import system
-import ./machine { Length }
+import ./chart { Excerpt, Names }
+import ./machine { Length, Ticks }
 import ./pair
 import ./readings
 import ./report
@@ -21,7 +22,9 @@ type Command =
 
 data Compare {
   ticks: Length = 1000,  // how long to simulate
-}
+  from: Ticks = 0,       // the first tick to draw
+  width: Length = 60,    // how many ticks to draw
+} where from < ticks, "--from has to be less than --ticks"
 
 data Observe {
   ticks: Length = 1000,  // how long to simulate
@@ -45,10 +48,22 @@ fn jobs_of(loaded: Scenario, activity: Str) -> [Job] {
 }
 
 fn compare(loaded: Scenario, first: Str, second: Str, options: Compare) {
-  comparison =
-    pair.compare(loaded.machine, jobs_of(loaded, first), jobs_of(loaded, second), options.ticks)
-  names = report.Names { tasks: loaded.task_names, first, second }
-  io.with_stdout(add => add(report.render(comparison, names)))
+  var open = Excerpt { start: options.from }, hidden = Excerpt { start: options.from }
+  comparison = pair.compare(
+    loaded.machine,
+    jobs_of(loaded, first),
+    jobs_of(loaded, second),
+    options.ticks,
+    (tick, unprotected, protected) => {
+      if options.from <= tick < options.from + options.width {
+        open.steps.push(unprotected)
+        hidden.steps.push(protected)
+      }
+    },
+  )
+
+  names = Names { tasks: loaded.task_names, first, second }
+  io.with_stdout(add => add(report.render(comparison, open, hidden, names)))
 }
 
 fn observe(loaded: Scenario, activity: Str, options: Observe) {

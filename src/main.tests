@@ -36,13 +36,35 @@ test "observe shows the leak when the protection is off" with scenarios {
   })
 }
 
-// The four runs are accc..a....., aBB~~cacc..., a=====accc.. and aBB~~=accc..
 test "compare reports the leak, and what it costs to close it" with scenarios {
   expected = """
     Without protection, ordinary tasks see a difference in 6 of 12 ticks.
     The first is at tick 1, when payroll runs in quiet and no ordinary task runs in vote.
 
+                      0         10
+    mail       quiet  #.....#.....
+               vote   #.....#.....
+    ballots    quiet  ............
+               vote   .oo.........
+    payroll    quiet  .###........
+               vote   .....#.##...
+    (kernel)   quiet  ............
+               vote   ...~~.......
+    (noticed)          ^^^ ^ ^^
+
     With protection, ordinary tasks see the same schedule and clock readings for 12 ticks.
+
+                     0         10
+    mail      quiet  #.....#.....
+              vote   #.....#.....
+    ballots   quiet  ............
+              vote   .oo.........
+    payroll   quiet  .......###..
+              vote   .......###..
+    (kernel)  quiet  .=====......
+              vote   ...~~=......
+
+    # ordinary task   o confidential task   ~ cleanup   = padding   . not running
 
                                        unprotected  unprotected  protected  protected
     Ticks spent on                           quiet         vote      quiet       vote
@@ -65,6 +87,16 @@ test "compare reports the leak, and what it costs to close it" with scenarios {
     """
   with_tool(() => {
     expect run_command("compare office quiet vote --ticks 12") == CommandResult { stdout: expected }
+  })
+}
+
+test "--from and --width choose the ticks to draw, up to the end of the run" with scenarios {
+  with_tool(() => {
+    expect run_command("compare office quiet vote --from 6 --width 3").stdout
+      .contains("6\nmail      quiet  #..\n")
+    expect run_command("compare office quiet vote --from 5 --ticks 7").stdout
+      .contains("5\nmail      quiet  .#\n")
+    expect run_command("compare office quiet vote --from 7 --ticks 7").exit_code == 2
   })
 }
 

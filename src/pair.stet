@@ -70,7 +70,14 @@ pub fn Pair.tick(edit self, busiest: Step) -> (Step, Step) {
 // The same two activities, without the protection and with it.
 pub data Comparison { unprotected: Pair, protected: Pair }
 
-pub fn compare(machine: Machine, first: [Job], second: [Job], ticks: Ticks) -> Comparison {
+// `watch` is given each tick, with the unprotected pair's steps and then the protected pair's.
+pub fn compare(
+  machine: Machine,
+  first: [Job],
+  second: [Job],
+  ticks: Ticks,
+  watch: fn(Ticks, (Step, Step), (Step, Step)),
+) -> Comparison {
   claim result.unprotected.first.run.processor().now == ticks
   claim result.protected.first.run.processor().now == ticks
   claim result.protected.differences == 0
@@ -84,8 +91,7 @@ pub fn compare(machine: Machine, first: [Job], second: [Job], ticks: Ticks) -> C
     invariant hidden.first.run.policy() == :protected
 
     step = unprotected.tick(edit busiest, all_busy)
-    _ = open.tick(step)
-    _ = hidden.tick(step)
+    watch(tick, open.tick(step), hidden.tick(step))
   }
 
   Comparison { unprotected: open, protected: hidden }

@@ -1,9 +1,8 @@
-// Puts a comparison into words and a table.
+// Puts a comparison into words, charts and a table.
 import unicode
+import ./chart { Excerpt, Names }
 import ./machine { TaskId }
 import ./pair { Comparison, Pair, Side }
-
-pub data Names { tasks: List<Text>, first: Text, second: Text }
 
 // Says whether ordinary tasks could tell the two activities apart, and where they first could.
 fn verdict(pair: Pair, names: Names) -> Text {
@@ -68,10 +67,15 @@ fn padding_share(side: Side) -> Text {
   "{padding.with_noun("idle tick", "idle ticks")} ({percent.to_fixed(1)}%)"
 }
 
-pub fn render(comparison: Comparison, names: Names) -> Text {
+// `open` and `hidden` are the ticks to draw, of the unprotected runs and the protected ones.
+pub fn render(comparison: Comparison, open: Excerpt, hidden: Excerpt, names: Names) -> Text {
+  machine = comparison.protected.first.run.processor().machine
   sections: List<Text> = [
     "Without protection, {verdict(comparison.unprotected, names)}",
+    chart.draw(open, machine, names),
     "With protection, {verdict(comparison.protected, names)}",
+    chart.draw(hidden, machine, names),
+    "{chart.legend}\n",
     time_table(comparison, names),
     cost(comparison.protected, names),
   ]
