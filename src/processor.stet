@@ -18,8 +18,8 @@ pub fn Step.observer(self) -> TaskId? {
 
 // All that the processor tracks for a task.
 pub data Account {
-  left: Ticks,     // The budget that's left in this period.
-  elapsed: Ticks,  // How much of this period has passed.
+  left: Ticks,  // The budget that's left in this period.
+  period_end: Int,
 }
 
 pub type Processor {
@@ -27,11 +27,15 @@ pub type Processor {
   pub readonly accounts: List<Account>,
   pub readonly now: Ticks,
   pub readonly dirty: Ticks,  // The cleanup that's needed before an ordinary task can run.
+  next_refill: Int,  // No period ends before this, so most ticks needn't visit the accounts.
   pub readonly history: ProofOnly<List<Step>>,
 }
   claim @history.size == @now and @accounts.size == @machine.tasks.size
   claim @dirty == cleanup_due(@history, @machine.longest_switch)
-  claim every id, task in @machine.tasks { @accounts[id].elapsed == @now % task.period }
+  claim every id, task in @machine.tasks {
+    @accounts[id].period_end == @now - @now % task.period + task.period
+  }
+  claim every account in @accounts { @next_refill <= account.period_end }
   claim every id, task in @machine.tasks {
     @accounts[id].left == task.budget - used_this_period(@history, id, task)
   }
@@ -62,8 +66,8 @@ pub spec fn cleanup_due(history: [Step], longest_switch: Ticks) -> Int {
 }
 
 pub fn Processor.new(machine: Machine) -> Processor {
-  accounts = machine.tasks.map(task => Account { left: task.budget, elapsed: 0 })
-  Processor { machine, accounts, now: 0, dirty: 0, history: proof_only([]) }
+  accounts = machine.tasks.map(task => Account { left: task.budget, period_end: task.period })
+  Processor { machine, accounts, now: 0, dirty: 0, next_refill: 0, history: proof_only([]) }
 }
 
 pub fn Processor.has_budget(self, id: TaskId, kind: Kind) -> Bool {
@@ -111,12 +115,23 @@ pub fn Processor.execute(edit self, step: Step) {
     :padding | :idle => {}
   }
 
-  for id, task in @machine.tasks {
-    edit account = @accounts[id]
-    account.elapsed += 1
-    if account.elapsed == task.period { account = Account { left: task.budget, elapsed: 0 } }
-  }
-
   @now += 1
   @history = proof_only(@history + [step])
+  if @now >= @next_refill { @next_refill = refill(edit @accounts, @machine.tasks, @now) }
+}
+
+// Starts a new period for each task whose period ends now, and returns when the next one ends.
+fn refill(edit accounts: [Account], tasks: [Task], now: Ticks) -> Int {
+  require accounts.size == tasks.size
+
+  var earliest = Int.max_value()
+  for id, task in tasks {
+    if accounts[id].period_end == now {
+      accounts[id] = Account { left: task.budget, period_end: now + task.period }
+    }
+
+    earliest = min(earliest, accounts[id].period_end)
+  }
+
+  earliest
 }
