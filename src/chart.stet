@@ -61,7 +61,9 @@ table symbol(step: Step) -> Char {
 fn ruler(excerpt: Excerpt) -> Text {
   var line = "{excerpt.start}"
   for column in ticks_per_label..excerpt.steps.size by ticks_per_label {
-    if line.size < column { line = "{line.pad_end(column)}{excerpt.start + column}" }
+    if line.size < column {
+      line.add("{" ".repeat(column - line.size)}{excerpt.start + column}")
+    }
   }
 
   line

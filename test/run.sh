@@ -33,6 +33,17 @@ for activity in quiet vote; do
   diff expected out
 done
 
+# The README's example.
+example="$(dirname "$0")/../examples/office.txt"
+expect_exit 0 "$PROGRAM" compare "$example" holiday strike-vote
+expect_text out 'Without protection, ordinary tasks see a difference in 469 of 1,000 ticks.'
+expect_text out 'With protection, ordinary tasks see the same schedule and clock readings'
+expect_text out 'Privacy costs 272 idle ticks (27.2%) in holiday, and 34 idle ticks (3.4%) in strike-vote.'
+
+printf 'switch \377' > damaged
+expect_exit 2 "$PROGRAM" observe damaged vote
+expect_text err "damaged: the file isn't UTF-8"
+
 expect_exit 2 "$PROGRAM" observe missing vote
 expect_text err 'no such file or folder'
 

@@ -1,0 +1,53 @@
+#!/bin/sh
+# Runs the built program, $PROGRAM, on a long run, many tasks, a wide chart and the largest numbers.
+set -e
+
+expect_text() {
+  grep -qF -- "$1" out || { echo "expected '$1', but got: $(tail -n 30 out | cut -c 1-200)"; exit 1; }
+}
+
+cat > small <<'END'
+switch 2
+confidential ballots budget 3 period 10
+ordinary payroll budget 2 period 10
+activity quiet
+activity vote
+  job ballots at 0 work 2 every 10
+END
+
+"$PROGRAM" compare small quiet vote --ticks 20000000 --width 1000000 > out
+expect_text 'With protection, ordinary tasks see the same schedule and clock readings for 20,000,000'
+expect_text 'costs 10,000,000 idle ticks (50.0%) in quiet, and 2,000,000 idle ticks (10.0%) in vote.'
+
+awk 'BEGIN {
+  print "switch 3"
+  for (i = 0; i < 2000; i++) {
+    print (i % 2 ? "confidential" : "ordinary"), "t" i, "budget", 1 + i % 5, "period", 9000 + 7 * i
+  }
+  print "activity quiet"
+  print "activity busy"
+  for (i = 1; i < 2000; i += 2) print "job t" i, "at", 11 * i, "work 3 every", 5000 + 13 * i
+}' > crowd
+
+for activity in quiet busy; do
+  "$PROGRAM" observe crowd $activity --ticks 50000 > "$activity.protected"
+  "$PROGRAM" observe crowd $activity --ticks 50000 --unprotected > "$activity.unprotected"
+done
+test -s quiet.protected
+cmp quiet.protected busy.protected
+if cmp -s quiet.unprotected busy.unprotected; then echo "expected a leak without protection"; exit 1; fi
+
+most=72057594037927936
+cat > extreme <<END
+switch $most
+ordinary mail budget 1 period $most
+confidential ballots budget $most period $most
+ordinary payroll budget $most period $most
+activity quiet
+activity flood
+  job ballots at 0 work $most every 1
+  job ballots at $most work $most every $most
+END
+
+"$PROGRAM" compare extreme quiet flood --ticks 100000 --width $most > out
+expect_text 'costs 99,999 idle ticks (100.0%) in quiet, and 0 idle ticks (0.0%) in flood.'
