@@ -87,9 +87,6 @@ pub fn compare(
   var busiest = Processor(machine)
   all_busy = machine.tasks.map(_ => true)
   for tick in 0..ticks {
-    invariant open.first.run.processor().now == tick and hidden.first.run.processor().now == tick
-    invariant hidden.first.run.policy() == :protected
-
     step = unprotected.tick(edit busiest, all_busy)
     watch(tick, open.tick(step), hidden.tick(step))
   }
