@@ -13,6 +13,9 @@ pub type Step =
 // The ordinary task that runs in this tick, and so gets to read the clock. All other steps look
 // the same to ordinary tasks.
 pub fn Step.observer(self) -> TaskId? {
+  // The claims about secrecy compare observers, so this mustn't hide any ordinary step.
+  claim every id: TaskId { (result == id) == (self == :ordinary(id)) }
+
   if self is :ordinary(id) { id } else { none }
 }
 
