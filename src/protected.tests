@@ -47,6 +47,12 @@ test "late work waits if its cleanup would delay an ordinary task" {
   expect schedule(machine, ["", ".....xxxxxx"], 11) == "aa...B~=aaB"
 }
 
+test "a lower confidential task's cleanup delays a higher one, but never an ordinary one" {
+  tasks = [confidential(1, 10), ordinary(1, 10), confidential(3, 10)]
+  machine = Machine { tasks, longest_switch: 3 }
+  expect schedule(machine, ["..........xxxx", "", ".......xxx"], 14) == "==b....CC~~=bA"
+}
+
 test "with no ordinary task, late work runs at once" {
   machine = Machine { tasks: [confidential(4, 8)], longest_switch: 1000 }
   expect schedule(machine, ["....xxxxxxxxxxxx"], 16) == "....AAAAAAAA~~~~"
