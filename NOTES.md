@@ -12,3 +12,14 @@
 4. A confidential task that has work and budget is kept from a spare tick only if cleaning up after it would delay an ordinary task.
 5. An ordinary task never runs before the kernel has cleaned up after confidential work.
 6. The report tells the truth: every tick is counted once, and a difference that an ordinary task could see is shown.
+
+## Other rules
+- Work that a confidential task can't finish stays queued, across periods and without limit.
+- A job that arrives at a tick can run in that tick.
+- The kernel cleans up whenever it has nothing else to do, with or without protection, so an ordinary task that's released later doesn't wait for it.
+- There's no switch between two confidential tasks, so they aren't hidden from each other. Nor is there one from an ordinary task to a confidential one.
+- With protection, a confidential task can have less time or wait longer than it would without it. Work that arrives late isn't allowed to push an ordinary task back, and the cleanup that a lower confidential task has left can keep a higher one waiting until after the next ordinary tick.
+- A machine whose budgets add up to more than it has is simulated, and not refused.
+- A confidential task counts as waiting whenever it has work and isn't running, even if it's out of budget.
+- A padded tick counts as unused budget if the busiest run does confidential work in it, and otherwise as a switch.
+- Names are single words, which are compared exactly, and can't have `#` or control characters.
