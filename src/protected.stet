@@ -172,4 +172,9 @@ proof fn ordinary_budgets_agree(machine: Machine, history: [Step]) {
         == used_this_period(busiest_run(machine, history.size), id, task)
     }
   }
+
+  // The two runs agree on each ordinary tick, and so on any count of them.
+  prove every tick in 0..history.size {
+    busiest_run(machine, history.size)[tick] == busiest_step(machine, tick)
+  }
 }
