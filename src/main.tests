@@ -90,6 +90,25 @@ test "compare reports the leak, and what it costs to close it" with scenarios {
   })
 }
 
+test "compare reports the ordinary work that each of the four runs loses" with scenarios {
+  crowded = """
+    switch 1
+    confidential ballots budget 5 period 10
+    ordinary payroll budget 6 period 10
+    ordinary mail budget 5 period 10
+    activity quiet
+    activity vote
+      job ballots at 0 work 4 every 10
+    """
+
+  // Of the 11 ticks that payroll and mail want in each period, the runs give them 10, 5, 4 and 4.
+  with_tool(() => {
+    report = run_command("compare - quiet vote --ticks 2000", input: crowded).stdout
+    row = report.lines().first_where(line => line.contains("ordinary work")) else ""
+    expect row.words().list() == ["ordinary", "work", "200", "1,200", "1,400", "1,400"]
+  })
+}
+
 test "--from and --width choose the ticks to draw, up to the end of the run" with scenarios {
   with_tool(() => {
     expect run_command("compare office quiet vote --from 6 --width 3").stdout

@@ -47,3 +47,11 @@ test "on a full machine, protection makes ordinary tasks drop work" {
   (tally, run) = measure(machine, :unprotected, [], 20)
   expect tally.dropped(run) == 0
 }
+
+test "lost work is added up over the ordinary tasks, and leaves out unused confidential budget" {
+  tasks = [confidential(5, 10), ordinary(6, 10), ordinary(3, 5), confidential(1, 10)]
+
+  // The steps are ======bbbb twice, so b loses 2 ticks twice, and c loses 3 ticks four times.
+  (tally, run) = measure(Machine { tasks, longest_switch: 1 }, :protected, [], 20)
+  expect tally.ran == [0, 8, 0, 0] and tally.dropped(run) == 16
+}
