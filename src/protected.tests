@@ -1,4 +1,5 @@
 import ./machine { Task }
+import ./model
 import ./samples { confidential, letter, ordinary, work_at }
 
 fn schedule(machine: Machine, work: [Str], ticks: Int) -> Text {
@@ -85,33 +86,6 @@ fn steps_of(machine: Machine, work: [u64]) -> List<Step> {
   steps
 }
 
-fn ticks_so_far(steps: [Step], task: Task, step: Step) -> Int {
-  steps[steps.size / task.period * task.period..].count(earlier => earlier == step)
-}
-
-// A slow model of a fixed-priority kernel whose confidential tasks never rest.
-fn model_of_busiest_run(machine: Machine) -> List<Step> {
-  var steps = List<Step>(), dirty = 0
-  for _ in 0..run_length {
-    var step: Step = :idle
-    for id, task in reverse machine.tasks {
-      own: Step = if task.kind == :ordinary { :ordinary(id) } else { :confidential(id) }
-      if ticks_so_far(steps, task, own) < task.budget { step = own }
-    }
-
-    if step is :confidential(_) {
-      dirty = min(dirty + 1, machine.longest_switch)
-    } else if dirty > 0 {
-      dirty -= 1
-      step = :cleanup
-    }
-
-    steps.push(step)
-  }
-
-  steps
-}
-
 test "two activities look the same to ordinary tasks" (drawn: DrawnTasks, switch: Switch) {
   machine = machine_of(drawn, switch)
   first = steps_of(machine, drawn.map(task => task.first_work))
@@ -137,7 +111,7 @@ test "ordinary tasks lose only what busy confidential ones would take" (
   switch: Switch,
 ) {
   machine = machine_of(drawn, switch)
-  busiest = model_of_busiest_run(machine)
+  busiest = model.busiest_run(machine, run_length)
   for tick, step in steps_of(machine, drawn.map(task => task.first_work)) {
     if busiest[tick] is :ordinary(_) { expect step == busiest[tick] }
   }

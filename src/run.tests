@@ -1,3 +1,5 @@
+import ./drawn { Drawn }
+import ./model
 import ./samples { confidential, letter, ordinary }
 
 fn schedule(policy: Policy, jobs: [Job]) -> Text {
@@ -17,4 +19,26 @@ test "a job can run in the tick in which it arrives" {
   jobs = [Job { task: 0, at: 1, work: 1, interval: 6 }]
   expect schedule(:unprotected, jobs) == "bA~b..bA~b..bA~b.."
   expect schedule(:protected, jobs) == "=A~bb.=A~bb.=A~bb."
+}
+
+fn steps_of(machine: Machine, policy: Policy, jobs: [Job], ticks: Int) -> List<Step> {
+  var run = Run(machine, policy, jobs), steps = List<Step>()
+  for _ in 0..ticks { steps.push(run.tick()) }
+  steps
+}
+
+test "every step of a run is the model's" (drawn: Drawn) {
+  (machine, jobs) = (drawn.machine(), drawn.jobs(:first))
+  for policy in Policy.all {
+    expect steps_of(machine, policy, jobs, drawn.ticks)
+      == model.steps_of(machine, policy, jobs, drawn.ticks)
+  }
+}
+
+// Generated switches are short, so this is where the kernel has to look far ahead.
+test "with a long switch, every step is the model's, whenever the work arrives" {
+  tasks = [confidential(12, 50), ordinary(3, 40), confidential(20, 70)]
+  machine = Machine { tasks, longest_switch: each(9, 30) }
+  jobs = [Job { task: 0, at: each(0..50), work: 12 }, Job { task: 2, at: 30, work: 25 }]
+  expect steps_of(machine, :protected, jobs, 150) == model.steps_of(machine, :protected, jobs, 150)
 }

@@ -1,0 +1,43 @@
+// Small scenarios for tests to generate: a machine, two activities and the length of the runs.
+import ./machine { Kind, Machine, Task }
+import ./workload { Job }
+
+// Budgets are small beside periods, so that many machines have spare time, and some have none.
+type Budget = Int where 1 <= it <= 4
+type Spare = Int where 0 <= it <= 16
+type Switch = Int where 0 <= it <= 4
+type Start = Int where 0 <= it <= 20
+type Work = Int where 1 <= it <= 6
+type Interval = Int where 1 <= it <= 20
+type RunLength = Int where 1 <= it <= 48
+
+data DrawnJob { at: Start, work: Work, interval: Interval? }
+type DrawnJobs = List<DrawnJob> where it.size <= 2
+
+data DrawnTask { kind: Kind, budget: Budget, spare: Spare, first: DrawnJobs, second: DrawnJobs }
+type DrawnTasks = List<DrawnTask> where it.size <= 5
+
+pub type Activity = first | second
+
+pub type Drawn { tasks: DrawnTasks, longest_switch: Switch, pub ticks: RunLength }
+
+pub fn Drawn.machine(self) -> Machine {
+  tasks = @tasks.map(task => {
+    Task { kind: task.kind, budget: task.budget, period: task.budget + task.spare }
+  })
+
+  Machine { tasks, longest_switch: @longest_switch }
+}
+
+pub fn Drawn.jobs(self, activity: Activity) -> List<Job> {
+  var jobs = List<Job>()
+  for id, task in @tasks {
+    if task.kind == :ordinary { continue }
+    own_jobs = if activity == :first { task.first } else { task.second }
+    for job in own_jobs {
+      jobs.push(Job { task: id, at: job.at, work: job.work, interval: job.interval })
+    }
+  }
+
+  jobs
+}

@@ -1,0 +1,99 @@
+// A slow model of both schedulers, written from README.md and NOTES.md. It keeps no counters, and
+// works out each step from all the earlier ones. It has to share no code with what it checks.
+import ./machine { Machine, TaskId }
+import ./processor { Step }
+import ./run { Policy }
+import ./workload { Job }
+
+// The step in which this task runs.
+pub fn own_step(machine: Machine, id: TaskId) -> Step {
+  if machine.tasks[id].kind == :ordinary { :ordinary(id) } else { :confidential(id) }
+}
+
+// An ordinary task has work until it has had its budget, and a confidential one until its jobs are
+// done.
+fn has_work(machine: Machine, jobs: [Job], before: [Step], id: TaskId) -> Bool {
+  if machine.tasks[id].kind == :ordinary { return has_budget(machine, before, id) }
+
+  var arrived = 0
+  for job in jobs {
+    if job.task != id or job.at > before.size { continue }
+    repeats = if job.interval is some(interval) { (before.size - job.at) / interval } else { 0 }
+    arrived += job.work * (1 + repeats)
+  }
+
+  arrived > before.count(step => step == :confidential(id))
+}
+
+fn has_budget(machine: Machine, before: [Step], id: TaskId) -> Bool {
+  task = machine.tasks[id]
+  own = own_step(machine, id)
+  before[before.size / task.period * task.period..].count(step => step == own) < task.budget
+}
+
+// The steps of the tasks that have both work and budget, from the highest priority down.
+fn ready_steps(machine: Machine, jobs: [Job], before: [Step]) -> List<Step> {
+  var ready = List<Step>()
+  for id in 0..machine.tasks.size {
+    if has_budget(machine, before, id) and has_work(machine, jobs, before, id) {
+      ready.push(own_step(machine, id))
+    }
+  }
+
+  ready
+}
+
+fn cleanup_left(machine: Machine, steps: [Step]) -> Int {
+  var left = 0
+  for step in steps {
+    if step is :confidential(_) and left < machine.longest_switch { left += 1 }
+    if step is :cleanup { left -= 1 }
+  }
+
+  left
+}
+
+fn unprotected_run(machine: Machine, jobs: [Job], ticks: Int) -> List<Step> {
+  var steps = List<Step>()
+  for _ in 0..ticks {
+    first = ready_steps(machine, jobs, steps).first() else :idle
+    must_clean = first is not :confidential(_) and cleanup_left(machine, steps) > 0
+    steps.push(if must_clean { :cleanup } else { first })
+  }
+
+  steps
+}
+
+// What the unprotected scheduler does if no task ever runs out of work.
+pub fn busiest_run(machine: Machine, ticks: Int) -> List<Step> {
+  endless = List.filled_by(machine.tasks.size, task => Job { task, at: 0, work: 1 << 56 })
+  unprotected_run(machine, endless, ticks)
+}
+
+fn protected_run(machine: Machine, jobs: [Job], ticks: Int) -> List<Step> {
+  busiest = busiest_run(machine, ticks + machine.longest_switch)
+  var steps = List<Step>()
+  for _ in 0..ticks { steps.push(protected_step(machine, jobs, steps, busiest)) }
+  steps
+}
+
+fn protected_step(machine: Machine, jobs: [Job], before: [Step], busiest: [Step]) -> Step {
+  now = before.size
+  if busiest[now] is :ordinary(_) { return busiest[now] }
+
+  ready = ready_steps(machine, jobs, before)
+  if ready.first_where(step => step is :confidential(_)) is some(work) {
+    cleanup = cleanup_left(machine, before + [work])
+    if not busiest[now + 1..now + 1 + cleanup].any(step => step is :ordinary(_)) { return work }
+  }
+
+  if cleanup_left(machine, before) > 0 { return :cleanup }
+  if ready.is_empty() { :idle } else { :padding }
+}
+
+pub fn steps_of(machine: Machine, policy: Policy, jobs: [Job], ticks: Int) -> List<Step> {
+  match policy {
+    :unprotected => unprotected_run(machine, jobs, ticks)
+    :protected => protected_run(machine, jobs, ticks)
+  }
+}
