@@ -1,5 +1,6 @@
-// A slow model of both schedulers, written from README.md and NOTES.md. It keeps no counters, and
-// works out each step from all the earlier ones. It has to share no code with what it checks.
+// A slow model of both schedulers and of the figures in a report, written from README.md and
+// NOTES.md. It keeps no counters, and works everything out from the steps so far. It has to share
+// no code with what it checks.
 import ./machine { Machine, TaskId }
 import ./processor { Step }
 import ./run { Policy }
@@ -96,4 +97,60 @@ pub fn steps_of(machine: Machine, policy: Policy, jobs: [Job], ticks: Int) -> Li
     :unprotected => unprotected_run(machine, jobs, ticks)
     :protected => protected_run(machine, jobs, ticks)
   }
+}
+
+// The ticks in which a task had work and didn't run.
+pub fn waited(machine: Machine, jobs: [Job], steps: [Step], id: TaskId) -> Int {
+  var ticks = 0
+  for tick, step in steps {
+    if step != own_step(machine, id) and has_work(machine, jobs, steps[..tick], id) { ticks += 1 }
+  }
+
+  ticks
+}
+
+// What ordinary tasks were still owed at the end of each period that's over.
+pub fn lost_work(machine: Machine, steps: [Step]) -> Int {
+  var lost = 0
+  for id, task in machine.tasks {
+    for period in steps.chunks(task.period) {
+      if task.kind == :ordinary and period.size == task.period {
+        lost += task.budget - period.count(step => step == :ordinary(id))
+      }
+    }
+  }
+
+  lost
+}
+
+// The padded ticks that stand in for unused budget, and then those that stand in for a switch.
+pub fn padding(machine: Machine, steps: [Step]) -> (Int, Int) {
+  var for_budget = 0, for_switch = 0
+  for tick, busiest in busiest_run(machine, steps.size) {
+    if steps[tick] != :padding { continue }
+    if busiest is :confidential(_) { for_budget += 1 } else { for_switch += 1 }
+  }
+
+  (for_budget, for_switch)
+}
+
+// For each tick, the ordinary task that reads the clock in it.
+pub fn readers(steps: [Step]) -> List<TaskId?> {
+  var seen = List<TaskId?>()
+  for step in steps {
+    seen.push(if step is :ordinary(id) { id } else { none })
+  }
+
+  seen
+}
+
+// The ticks in which two runs look different to ordinary tasks.
+pub fn noticed_ticks(first: [Step], second: [Step]) -> List<Size> {
+  (in_first, in_second) = (readers(first), readers(second))
+  var noticed = List<Size>()
+  for tick, reader in in_first {
+    if reader != in_second[tick] { noticed.push(tick) }
+  }
+
+  noticed
 }

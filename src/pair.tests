@@ -1,3 +1,5 @@
+import ./drawn { Drawn }
+import ./model
 import ./samples { confidential, ordinary }
 
 // Compares these jobs with doing nothing.
@@ -26,4 +28,41 @@ test "protection costs most when there's least confidential work, and nothing at
   expect comparison.protected.first.tally.padding() == 12
   expect comparison.protected.second.tally == comparison.unprotected.second.tally
   expect comparison.unprotected.first.tally.padding() == 0
+}
+
+fn compare_drawn(drawn: Drawn, policy: Policy) -> Pair {
+  comparison =
+    compare(drawn.machine(), drawn.jobs(:first), drawn.jobs(:second), drawn.ticks, (_, _, _) => {})
+  match policy {
+    :unprotected => comparison.unprotected
+    :protected => comparison.protected
+  }
+}
+
+fn expect_figures(side: Side, machine: Machine, jobs: [Job], steps: [Step]) {
+  tally = side.tally
+  for id in 0..machine.tasks.size {
+    expect tally.ran[id] == steps.count(step => step == model.own_step(machine, id))
+    expect tally.waited(id) == model.waited(machine, jobs, steps, id)
+  }
+
+  expect (tally.budget_padding, tally.switch_padding) == model.padding(machine, steps)
+  expect tally.dropped(side.run) == model.lost_work(machine, steps)
+}
+
+test "each run's figures, and the differences between them, are the model's" (drawn: Drawn) {
+  machine = drawn.machine()
+  for policy in Policy.all {
+    pair = compare_drawn(drawn, policy)
+    first = model.steps_of(machine, policy, drawn.jobs(:first), drawn.ticks)
+    second = model.steps_of(machine, policy, drawn.jobs(:second), drawn.ticks)
+    expect_figures(pair.first, machine, drawn.jobs(:first), first)
+    expect_figures(pair.second, machine, drawn.jobs(:second), second)
+
+    noticed = model.noticed_ticks(first, second)
+    expect pair.differences == noticed.size
+    expect pair.earliest == noticed.first().map(tick => {
+      Difference { tick, first: model.readers(first)[tick], second: model.readers(second)[tick] }
+    })
+  }
 }
