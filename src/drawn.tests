@@ -41,3 +41,22 @@ pub fn Drawn.jobs(self, activity: Activity) -> List<Job> {
 
   jobs
 }
+
+// The scenario file. Its tasks are named t0, t1 and so on, and its activities first and second.
+pub fn Drawn.file(self) -> Text {
+  var file = "switch {@longest_switch}\n"
+  for id, task in @machine().tasks {
+    file.add("{task.kind.name} t{id} budget {task.budget} period {task.period}\n")
+  }
+
+  for activity in Activity.all {
+    file.add("activity {activity.name}\n")
+    for job in @jobs(activity) {
+      file.add("job t{job.task} at {job.at} work {job.work}")
+      if job.interval is some(interval) { file.add(" every {interval}") }
+      file.add("\n")
+    }
+  }
+
+  file
+}

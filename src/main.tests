@@ -1,5 +1,8 @@
 // These tests run the real main on a simulated machine.
 import server/scenarios { CommandResult, run_command, start_command }
+import ./drawn { Activity, Drawn }
+import ./model
+import ./processor { Step }
 
 const office: Str = """
   switch 2
@@ -145,5 +148,42 @@ test "a reader that goes away ends the tool with 141" with scenarios {
     process = start_command("observe office vote")
     process.close_output()
     expect process.wait_for_exit(1m) == 141
+  })
+}
+
+// The tests below give the commands generated scenarios, and hold what they print to the model.
+
+fn model_steps(drawn: Drawn, policy: Policy, activity: Activity) -> List<Step> {
+  model.steps_of(drawn.machine(), policy, drawn.jobs(activity), drawn.ticks)
+}
+
+fn output_of(command: Str, drawn: Drawn) -> Text {
+  ended = run_command("{command} --ticks {drawn.ticks}", input: drawn.file())
+  expect ended.exit_code == 0 and ended.stderr == ""
+  ended.stdout
+}
+
+fn listing(steps: [Step]) -> Text {
+  var lines = "", now = 0
+  for stretch in steps.chunks_by(step => step) {
+    if stretch[0] is :ordinary(id) { lines.add("t{id} {now}-{now + stretch.size - 1}\n") }
+    now += stretch.size
+  }
+
+  lines
+}
+
+test "observe lists exactly the ticks that each ordinary task ran in" (drawn: Drawn)
+    with scenarios {
+  with_tool(() => {
+    expect output_of("observe - first", drawn) == listing(model_steps(drawn, :protected, :first))
+    expect output_of("observe - second --unprotected", drawn)
+      == listing(model_steps(drawn, :unprotected, :second))
+  })
+}
+
+test "observe prints the same for any two activities" (drawn: Drawn) with scenarios {
+  with_tool(() => {
+    expect output_of("observe - first", drawn) == output_of("observe - second", drawn)
   })
 }
