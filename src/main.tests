@@ -187,3 +187,84 @@ test "observe prints the same for any two activities" (drawn: Drawn) with scenar
     expect output_of("observe - first", drawn) == output_of("observe - second", drawn)
   })
 }
+
+// The fixed examples check how a report is lined up, so these tests leave that out.
+fn squeezed(report: Str) -> Text {
+  report.lines().map(line => line.words().list().join(" ")).join("\n")
+}
+
+fn table_row(label: Str, drawn: Drawn, figure: fn([Step], [Job]) -> Int) -> Text {
+  var row = copy label
+  for policy in [Policy.unprotected, :protected] {
+    for activity in Activity.all {
+      row.add(" {figure(model_steps(drawn, policy, activity), drawn.jobs(activity))}")
+    }
+  }
+
+  row
+}
+
+fn model_table(drawn: Drawn) -> List<Text> {
+  machine = drawn.machine()
+  var rows: List<Text> = [
+    "unprotected unprotected protected protected",
+    "Ticks spent on first second first second",
+  ]
+  for id in 0..machine.tasks.size {
+    own = model.own_step(machine, id)
+    rows.push(table_row("t{id}", drawn, (steps, _) => steps.count(step => step == own)))
+  }
+
+  rows.append([
+    table_row("cleanup", drawn, (steps, _) => steps.count(step => step == :cleanup)),
+    table_row("padding for unused budget", drawn, (steps, _) => model.padding(machine, steps).0),
+    table_row("padding for a switch", drawn, (steps, _) => model.padding(machine, steps).1),
+    table_row("nothing ready", drawn, (steps, _) => steps.count(step => step == :idle)),
+    "Ticks spent waiting",
+  ])
+
+  for id in 0..machine.tasks.size {
+    rows.push(table_row("t{id}", drawn, (steps, jobs) => model.waited(machine, jobs, steps, id)))
+  }
+
+  rows.push("Ticks lost at the end of a period")
+  rows.push(table_row("ordinary work", drawn, (steps, _) => model.lost_work(machine, steps)))
+  rows
+}
+
+test "compare prints the model's figure in each cell of its table" (drawn: Drawn) with scenarios {
+  with_tool(() => {
+    sections = output_of("compare - first second", drawn).split_text("\n\n").list()
+    expect squeezed(sections[5]) == model_table(drawn).join("\n")
+  })
+}
+
+// The two rows of each task in a chart of the ticks from `from` to just before `end`.
+fn model_task_rows(drawn: Drawn, policy: Policy, from: Int, end: Int) -> Text {
+  var rows = "\n"
+  for id, task in drawn.machine().tasks {
+    own = model.own_step(drawn.machine(), id)
+    mark = if task.kind == :ordinary { "#" } else { "o" }
+    rows.add("t{id} ")
+    for activity in Activity.all {
+      shown = model_steps(drawn, policy, activity)[from..end]
+      rows.add(
+        "{activity.name} {shown.map(step => if step == own { mark } else { "." }).join("")}\n"
+      )
+    }
+  }
+
+  rows
+}
+
+test "compare draws each task in the ticks that it ran in" (drawn: Drawn, start: u8, more: u8)
+    with scenarios {
+  (from, width) = (Int(start) % drawn.ticks, 1 + Int(more))
+  end = min(from + width, drawn.ticks)
+  with_tool(() => {
+    report = output_of("compare - first second --from {from} --width {width}", drawn)
+    sections = report.split_text("\n\n").list()
+    expect squeezed(sections[1]).contains(model_task_rows(drawn, :unprotected, from, end))
+    expect squeezed(sections[3]).contains(model_task_rows(drawn, :protected, from, end))
+  })
+}
