@@ -1,18 +1,46 @@
 // One run of a machine: a scheduler, and the private activity that it's given.
-import ./machine { Machine }
-import ./processor { Processor, Step }
+import ./machine { Machine, Ticks }
+import ./processor { Processor, Step, runs }
 import ./protected { Kernel, busiest_step }
 import ./unprotected
-import ./workload { Job, Workload }
+import ./workload { Job, Workload, arrived_by }
 
 pub type Policy = unprotected | protected
 
 type Scheduler = unprotected(Processor) | protected(Kernel)
 
-pub type Run { scheduler: Scheduler, pub readonly workload: Workload }
+pub type Run {
+  scheduler: Scheduler,
+  pub readonly workload: Workload,
+  pub readonly jobs: ProofOnly<List<Job>>,
+}
+  claim @workload.has_work == who_has_work(@processor().machine, @jobs, @processor().history)
+  claim holds_unfinished_work(@workload, @jobs, @processor().history)
+
+// The work that's waiting, and that's still to come, is what the jobs bring less what's been done.
+spec fn holds_unfinished_work(workload: Workload, jobs: [Job], history: [Step]) -> Bool {
+  every id in 0..workload.has_work.size {
+    every tick: Ticks {
+      if tick >= history.size {
+        workload.backlog_at(id, tick) == arrived_by(jobs, id, tick) - work_done(history, id)
+      }
+    }
+  }
+}
+
+// For each task, whether its jobs have brought more work than it did in these steps. A job that
+// arrives in the very next tick counts.
+pub spec fn who_has_work(machine: Machine, jobs: [Job], history: [Step]) -> [Bool] {
+  range_list(0, machine.tasks.size)
+    .map(id => arrived_by(jobs, id, history.size) > work_done(history, id))
+}
+
+spec fn work_done(history: [Step], id: Int) -> Int {
+  history.count(step => runs(step, id, :confidential))
+}
 
 pub fn Run.new(machine: Machine, policy: Policy, jobs: [Job]) -> Run {
-  claim result.policy() == policy
+  claim result.policy() == policy and result.jobs == jobs
   claim result.processor().machine == machine and result.processor().now == 0
 
   scheduler: Scheduler = match policy {
@@ -22,7 +50,7 @@ pub fn Run.new(machine: Machine, policy: Policy, jobs: [Job]) -> Run {
 
   var workload = Workload(jobs, machine.tasks.size)
   workload.admit(0)
-  Run { scheduler, workload }
+  Run { scheduler, workload, jobs: proof_only(jobs) }
 }
 
 pub fn Run.policy(self) -> Policy {
@@ -32,8 +60,10 @@ pub fn Run.policy(self) -> Policy {
   }
 }
 
-pub fn Run.processor(self) -> read Processor {
-  match @scheduler {
+pub fn Run.processor(self) -> read Processor { @scheduler.processor() }
+
+fn Scheduler.processor(self) -> read Processor {
+  match self {
     :unprotected(processor) => processor
     :protected(kernel) => kernel.processor
   }
@@ -43,6 +73,7 @@ pub fn Run.processor(self) -> read Processor {
 pub fn Run.tick(edit self) -> Step {
   spec start = (old self).processor()
   claim @policy() == (old self).policy() and @processor().machine == start.machine
+  claim @jobs == old @jobs
   claim @processor().history == start.history + [result] and @processor().now == start.now + 1
   claim if @policy() == :protected {
     result.observer() == busiest_step(start.machine, start.now).observer()
@@ -54,6 +85,11 @@ pub fn Run.tick(edit self) -> Step {
   }
 
   if step is :confidential(task) { @workload.work_on(task) }
-  @workload.admit(@processor().now)
+  prove @scheduler.processor().history == start.history + [step]
+  prove @scheduler.processor().now == start.now + 1
+  prove holds_unfinished_work(@workload, @jobs, start.history + [step])
+  @workload.admit(@scheduler.processor().now)
+  prove holds_unfinished_work(@workload, @jobs, start.history + [step])
+  prove @workload.has_work == who_has_work(start.machine, @jobs, start.history + [step])
   step
 }

@@ -12,11 +12,40 @@ pub type Workload {
   backlog: List<i128>,  // A job that repeats can pile up more than an Int holds.
   pub readonly has_work: List<Bool>,
 }
+  claim is_heap(@arrivals.items(), is_earlier)
+  claim @has_work.size == @backlog.size
+  claim every task, work in @backlog { work >= 0 and @has_work[task] == (work > 0) }
+
+// All the work that these jobs bring a task, up to and including this tick.
+pub spec fn arrived_by(jobs: [Job], task: Int, tick: Int) -> Int {
+  jobs.sum(job => work_from(job, job.at, task, tick))
+}
+
+// The same for one job, starting with its arrival at `due`.
+spec fn work_from(job: Job, due: Int, task: Int, tick: Int) -> Int {
+  decreases max(tick + 1 - due, 0)
+
+  if job.task != task or due > tick { return 0 }
+  interval = job.interval else return job.work
+  job.work + work_from(job, due + interval, task, tick)
+}
+
+// The work that a task will have at this tick, if it does no more before then.
+pub spec fn Workload.backlog_at(self, task: Int, tick: Int) -> Int {
+  (@backlog.get(task) else 0)
+    + @arrivals.items().sum(next => work_from(next.job, next.due, task, tick))
+}
 
 fn is_earlier(a: Arrival, b: Arrival) -> Bool { a.due < b.due }
 
 pub fn Workload.new(jobs: [Job], task_count: Size) -> Workload {
   require jobs.all(job => job.task < task_count)
+  claim result.has_work.size == task_count
+  claim every task in 0..task_count {
+    every tick: Ticks {
+      result.backlog_at(task, tick) == arrived_by(jobs, task, tick)
+    }
+  }
 
   Workload {
     arrivals: Heap.of(jobs.map(job => Arrival { due: job.at, job }), is_earlier),
@@ -27,7 +56,27 @@ pub fn Workload.new(jobs: [Job], task_count: Size) -> Workload {
 
 // Hands out the jobs that are due by this tick.
 pub fn Workload.admit(edit self, now: Ticks) {
+  claim @has_work.size == old @has_work.size
+
+  // No work is lost or made up, and none that's due is held back.
+  claim every task in 0..@has_work.size {
+    every tick: Ticks {
+      if tick >= now { @backlog_at(task, tick) == (old self).backlog_at(task, tick) }
+    }
+  }
+
+  claim every task, has_work in @has_work { has_work == (@backlog_at(task, now) > 0) }
+
   while @arrivals.peek() is some(next) and next.due <= now {
+    invariant is_heap(@arrivals.items(), is_earlier)
+    invariant @has_work.size == old @has_work.size and @has_work.size == @backlog.size
+    invariant every task, work in @backlog { work >= 0 and @has_work[task] == (work > 0) }
+    invariant every task in 0..@has_work.size {
+      every tick: Ticks {
+        if tick >= now { @backlog_at(task, tick) == (old self).backlog_at(task, tick) }
+      }
+    }
+
     job = next.job
     @backlog[job.task] += job.work
     @has_work[job.task] = true
@@ -37,11 +86,20 @@ pub fn Workload.admit(edit self, now: Ticks) {
       @arrivals.pop(is_earlier)
     }
   }
+
+  proof heap_root_is_minimum(@arrivals.items(), is_earlier)
+  prove every later in @arrivals.items() { later.due > now }
 }
 
 // Records that a task has done one tick of its work.
 pub fn Workload.work_on(edit self, task: TaskId) {
   require @backlog[task] > 0
+  claim @has_work.size == old @has_work.size
+  claim every id in 0..@has_work.size {
+    every tick: Ticks {
+      @backlog_at(id, tick) == (old self).backlog_at(id, tick) - Int(id == task)
+    }
+  }
 
   @backlog[task] -= 1
   @has_work[task] = @backlog[task] > 0
