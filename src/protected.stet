@@ -4,8 +4,9 @@
 // unprotected scheduler does when every confidential task always has work. That run depends only on
 // the declarations. The gaps between those ticks are filled with the confidential work that there
 // really is, then with its cleanup, and last with padding.
-import ./machine { Kind, Machine, TaskId, Ticks }
+import ./machine { Machine, Ticks }
 import ./processor { Processor, Step, used_this_period }
+import ./rules { Situation }
 import ./unprotected
 
 // The first steps of the busiest run.
@@ -58,34 +59,14 @@ pub fn Kernel.tick(edit self, has_work: [Bool]) -> Step {
   require has_work.size == @processor.accounts.size
   claim never allocates
   spec start = (old @processor)
-  spec busiest = busiest_step(start.machine, start.now)
   claim @processor.history == start.history + [result] and @processor.machine == start.machine
 
-  // **Secrecy.** Which ordinary task runs, if any, depends only on the declarations and the clock.
-  claim result.observer() == busiest.observer()
-
-  // **No needless padding.** An ordinary task only waits through a tick that busy confidential
-  // tasks would have taken, so getting that tick would have told it that they aren't that busy.
-  claim if result is not :ordinary(_) and has_ready(start, has_work, :ordinary) {
-    busiest is :confidential(_) | :cleanup
-  }
-
-  // Confidential work only waits for an ordinary task that runs now, or that's due before the
-  // cleanup could be over.
-  claim if result is not :confidential(_) and has_ready(start, has_work, :confidential) {
-    any tick in start.now..=start.now + start.dirty_after_work() {
-      busiest_step(start.machine, tick) is :ordinary(_)
-    }
-  }
-
-  // A tick that's lost while any task is ready is reported as padding, and no other tick is.
-  claim if result is :padding | :idle {
-    (result is :padding)
-      == (has_ready(start, has_work, :ordinary) or has_ready(start, has_work, :confidential))
-  }
-
-  // Confidential tasks run only when they have work, and in order of priority.
-  claim if result is :confidential(id) { is_first_confidential(start, has_work, id) }
+  spec situation = situation_of(start, has_work)
+  claim situation.keeps_secret(result)
+  claim situation.delays_only_to_hide(result)
+  claim situation.holds_back_only_to_hide(result)
+  claim situation.names_padding(result)
+  claim situation.keeps_priorities(result)
 
   // Cleanup grows by at most one tick in each tick, so two steps keep the scout far enough ahead.
   look_ahead(edit @scout, @all_busy)
@@ -129,16 +110,11 @@ fn advance(edit scout: Processor, all_busy: [Bool]) -> Step {
 fn fill_gap(processor: Processor, has_work: [Bool], ticks_after: Ticks) -> Step {
   require has_work.size == processor.accounts.size
   claim processor.allows(result) and result is not :ordinary(_)
+  spec situation = situation_of(processor, has_work)
   claim (result is :confidential(_))
-    == (has_ready(processor, has_work, :confidential)
-      and processor.dirty_after_work() <= ticks_after)
-  claim if result is :confidential(id) { is_first_confidential(processor, has_work, id) }
-  claim if result is :padding | :idle {
-    processor.dirty == 0
-      and (result is :padding)
-        == (has_ready(processor, has_work, :ordinary)
-          or has_ready(processor, has_work, :confidential))
-  }
+    == (situation.has_ready(:confidential) and processor.dirty_after_work() <= ticks_after)
+  claim situation.keeps_priorities(result) and situation.names_padding(result)
+  claim if result is :padding | :idle { processor.dirty == 0 }
 
   var is_anyone_ready = false
   for id, task in processor.machine.tasks {
@@ -153,14 +129,8 @@ fn fill_gap(processor: Processor, has_work: [Bool], ticks_after: Ticks) -> Step 
   if processor.dirty > 0 { :cleanup } else if is_anyone_ready { :padding } else { :idle }
 }
 
-spec fn has_ready(processor: Processor, has_work: [Bool], kind: Kind) -> Bool {
-  any id, task in processor.machine.tasks { task.kind == kind and processor.is_ready(id, has_work) }
-}
-
-spec fn is_first_confidential(processor: Processor, has_work: [Bool], id: TaskId) -> Bool {
-  processor.is_ready(id, has_work) and every higher in 0..id {
-    processor.machine.tasks[higher].kind == :ordinary or not processor.is_ready(higher, has_work)
-  }
+spec fn situation_of(processor: Processor, has_work: [Bool]) -> Situation {
+  Situation { machine: processor.machine, before: processor.history, has_work }
 }
 
 // An ordinary task that has had the same ticks as in the busiest run has the same budget left.

@@ -1,4 +1,4 @@
-import ./machine { Task }
+import ./machine { Kind, Task }
 import ./model
 import ./samples { confidential, letter, ordinary, work_at }
 

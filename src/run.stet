@@ -2,6 +2,7 @@
 import ./machine { Machine, Ticks }
 import ./processor { Processor, Step, runs }
 import ./protected { Kernel, busiest_step }
+import ./rules { Situation }
 import ./unprotected
 import ./workload { Job, Workload, arrived_by }
 
@@ -16,6 +17,20 @@ pub type Run {
 }
   claim @workload.has_work == who_has_work(@processor().machine, @jobs, @processor().history)
   claim holds_unfinished_work(@workload, @jobs, @processor().history)
+
+  // Every step so far keeps its scheduler's rules, given the work that the jobs had brought by
+  // then.
+  claim every tick, step in @processor().history {
+    follows(@policy(), @processor().machine, @jobs, @processor().history[..tick], step)
+  }
+
+spec fn follows(policy: Policy, machine: Machine, jobs: [Job], before: [Step], step: Step) -> Bool {
+  has_work = who_has_work(machine, jobs, before)
+  match policy {
+    :unprotected => step == unprotected.step_after(machine, before, has_work)
+    :protected => Situation { machine, before, has_work }.permits(step)
+  }
+}
 
 // The work that's waiting, and that's still to come, is what the jobs bring less what's been done.
 spec fn holds_unfinished_work(workload: Workload, jobs: [Job], history: [Step]) -> Bool {
@@ -84,6 +99,7 @@ pub fn Run.tick(edit self) -> Step {
     :protected(kernel) => kernel.tick(@workload.has_work)
   }
 
+  prove follows((old self).policy(), start.machine, @jobs, start.history, step)
   if step is :confidential(task) { @workload.work_on(task) }
   prove @scheduler.processor().history == start.history + [step]
   prove @scheduler.processor().now == start.now + 1

@@ -41,7 +41,7 @@ pub spec fn step_after(machine: Machine, history: [Step], has_work: [Bool]) -> S
   if is_dirty { :cleanup } else { :idle }
 }
 
-spec fn is_ready(machine: Machine, history: [Step], has_work: [Bool], id: Int) -> Bool {
+pub spec fn is_ready(machine: Machine, history: [Step], has_work: [Bool], id: Int) -> Bool {
   task = machine.tasks.get(id) else return false
   used_this_period(history, id, task) < task.budget
     and (task.kind == :ordinary or has_work.get(id) == true)

@@ -1,0 +1,59 @@
+// What the protected scheduler promises of each step. The rules read none of its counters, so that
+// they can be claimed of a whole run, and so that a slip in the code can't change them too.
+import ./machine { Kind, Machine }
+import ./processor { Step, cleanup_due }
+import ./protected { busiest_step }
+import ./unprotected { is_ready }
+
+// All that a scheduler has to go on in a tick. `has_work` says which confidential tasks want to
+// run.
+pub spec data Situation { machine: Machine, before: List<Step>, has_work: List<Bool> }
+
+pub spec fn Situation.permits(self, step: Step) -> Bool {
+  @keeps_secret(step)
+    and @delays_only_to_hide(step)
+    and @holds_back_only_to_hide(step)
+    and @names_padding(step)
+    and @keeps_priorities(step)
+}
+
+// **Secrecy.** Which ordinary task runs, if any, depends only on the declarations and the clock.
+pub spec fn Situation.keeps_secret(self, step: Step) -> Bool {
+  step.observer() == busiest_step(@machine, @before.size).observer()
+}
+
+// **No needless padding.** An ordinary task only waits through a tick that busy confidential tasks
+// would have taken, so getting that tick would have told it that they aren't that busy.
+pub spec fn Situation.delays_only_to_hide(self, step: Step) -> Bool {
+  step is :ordinary(_)
+    or not @has_ready(:ordinary)
+    or busiest_step(@machine, @before.size) is :confidential(_) | :cleanup
+}
+
+// Confidential work only waits for an ordinary task that runs now, or that's due before the cleanup
+// could be over.
+pub spec fn Situation.holds_back_only_to_hide(self, step: Step) -> Bool {
+  if step is :confidential(_) or not @has_ready(:confidential) { return true }
+  cleanup = min(cleanup_due(@before, @machine.longest_switch) + 1, @machine.longest_switch)
+  any tick in @before.size..=@before.size + cleanup { busiest_step(@machine, tick) is :ordinary(_) }
+}
+
+// A tick that's lost while any task is ready is reported as padding, and no other tick is.
+pub spec fn Situation.names_padding(self, step: Step) -> Bool {
+  if step is not :padding | :idle { return true }
+  (step is :padding) == (@has_ready(:ordinary) or @has_ready(:confidential))
+}
+
+// Confidential tasks run only when they have work, and in order of priority.
+pub spec fn Situation.keeps_priorities(self, step: Step) -> Bool {
+  :confidential(id) = step else return true
+  @is_ready(id, :confidential) and every higher in 0..id { not @is_ready(higher, :confidential) }
+}
+
+pub spec fn Situation.has_ready(self, kind: Kind) -> Bool {
+  any id in 0..@machine.tasks.size { @is_ready(id, kind) }
+}
+
+spec fn Situation.is_ready(self, id: Int, kind: Kind) -> Bool {
+  is_ready(@machine, @before, @has_work, id) and @machine.tasks[id].kind == kind
+}
