@@ -40,8 +40,19 @@ spec fn count_differences(first: [Step], second: [Step]) -> Int {
     + if last_of_first.observer() == last_of_second.observer() { 0 } else { 1 }
 }
 
+// Both runs are of this machine under this policy, and each has its own activity's jobs.
+pub spec fn Pair.simulates(
+  self,
+  machine: Machine,
+  policy: Policy,
+  first: [Job],
+  second: [Job],
+) -> Bool {
+  @first.run.simulates(machine, policy, first) and @second.run.simulates(machine, policy, second)
+}
+
 pub fn Pair.new(machine: Machine, policy: Policy, first: [Job], second: [Job]) -> Pair {
-  claim result.first.run.policy() == policy
+  claim result.simulates(machine, policy, first, second) and result.first.run.processor().now == 0
 
   Pair {
     first: Side { run: Run(machine, policy, first), tally: Tally(machine) },
@@ -51,8 +62,14 @@ pub fn Pair.new(machine: Machine, policy: Policy, first: [Job], second: [Job]) -
 
 // Simulates a tick of both runs, and returns their steps. `busiest` is the busiest run's step.
 pub fn Pair.tick(edit self, busiest: Step) -> (Step, Step) {
-  claim @first.run.policy() == (old self).first.run.policy()
-  claim @first.run.processor().now == (old self).first.run.processor().now + 1
+  spec start = (old self).first.run
+  claim @simulates(
+    start.processor().machine,
+    start.policy(),
+    start.jobs,
+    (old self).second.run.jobs,
+  )
+  claim @first.run.processor().now == start.processor().now + 1
 
   tick = @first.run.processor().now
   first = @first.tally.measure_tick(edit @first.run, busiest)
@@ -78,6 +95,8 @@ pub fn compare(
   ticks: Ticks,
   watch: fn(Ticks, (Step, Step), (Step, Step)),
 ) -> Comparison {
+  claim result.unprotected.simulates(machine, :unprotected, first, second)
+  claim result.protected.simulates(machine, :protected, first, second)
   claim result.unprotected.first.run.processor().now == ticks
   claim result.protected.first.run.processor().now == ticks
   claim result.protected.differences == 0
@@ -87,6 +106,9 @@ pub fn compare(
   var busiest = Processor(machine)
   all_busy = machine.tasks.map(_ => true)
   for tick in 0..ticks {
+    invariant open.simulates(machine, :unprotected, first, second)
+    invariant hidden.simulates(machine, :protected, first, second)
+
     step = unprotected.tick(edit busiest, all_busy)
     watch(tick, open.tick(step), hidden.tick(step))
   }

@@ -54,9 +54,12 @@ spec fn work_done(history: [Step], id: Int) -> Int {
   history.count(step => runs(step, id, :confidential))
 }
 
+pub spec fn Run.simulates(self, machine: Machine, policy: Policy, jobs: [Job]) -> Bool {
+  @processor().machine == machine and @policy() == policy and @jobs == jobs
+}
+
 pub fn Run.new(machine: Machine, policy: Policy, jobs: [Job]) -> Run {
-  claim result.policy() == policy and result.jobs == jobs
-  claim result.processor().machine == machine and result.processor().now == 0
+  claim result.simulates(machine, policy, jobs) and result.processor().now == 0
 
   scheduler: Scheduler = match policy {
     :unprotected => :unprotected(Processor(machine))

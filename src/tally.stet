@@ -31,9 +31,10 @@ pub spec fn Tally.describes(self, history: [Step]) -> Bool {
 // Simulates a tick of the run and counts it. `busiest` is the busiest run's step in the same tick,
 // which is what any padding stands in for.
 pub fn Tally.measure_tick(edit self, edit run: Run, busiest: Step) -> Step {
-  claim if (old self).describes((old run).processor().history) {
-    @describes(run.processor().history)
-  }
+  spec start = (old run).processor()
+  claim run.simulates(start.machine, (old run).policy(), (old run).jobs)
+  claim run.processor().history == start.history + [result]
+  claim if (old self).describes(start.history) { @describes(run.processor().history) }
 
   for id, task in run.processor().machine.tasks {
     has_work = match task.kind {
