@@ -1,6 +1,7 @@
 // Measures where a run's time goes.
 import ./machine { Machine, TaskId, Ticks }
 import ./processor { Step }
+import ./protected { busiest_step }
 import ./run { Run }
 
 pub data Tally {
@@ -28,13 +29,27 @@ pub spec fn Tally.describes(self, history: [Step]) -> Bool {
     and @idle == history.count(step => step == :idle)
 }
 
+// Padding counts as unused budget exactly where the busiest run does confidential work.
+pub spec fn Tally.splits_padding(self, run: Run) -> Bool {
+  @budget_padding == padded_for_budget(run.processor().machine, run.processor().history)
+}
+
+spec fn padded_for_budget(machine: Machine, history: [Step]) -> Int {
+  last = history.last() else return 0
+  before = history[..history.size - 1]
+  padded_for_budget(machine, before)
+    + Int(last is :padding and busiest_step(machine, before.size) is :confidential(_))
+}
+
 // Simulates a tick of the run and counts it. `busiest` is the busiest run's step in the same tick,
 // which is what any padding stands in for.
 pub fn Tally.measure_tick(edit self, edit run: Run, busiest: Step) -> Step {
+  proved require busiest == busiest_step(run.processor().machine, run.processor().now)
   spec start = (old run).processor()
   claim run.simulates(start.machine, (old run).policy(), (old run).jobs)
   claim run.processor().history == start.history + [result]
   claim if (old self).describes(start.history) { @describes(run.processor().history) }
+  claim if (old self).splits_padding(old run) { @splits_padding(run) }
 
   for id, task in run.processor().machine.tasks {
     has_work = match task.kind {
