@@ -22,6 +22,7 @@ pub type Pair {
   claim @first.run.processor().machine == @second.run.processor().machine
   claim @first.run.processor().now == @second.run.processor().now
   claim @first.tally.describes(history(@first)) and @second.tally.describes(history(@second))
+  claim @first.tally.counts_each_task(@first.run) and @second.tally.counts_each_task(@second.run)
   claim @first.tally.splits_padding(@first.run) and @second.tally.splits_padding(@second.run)
 
   // Every difference that an ordinary task could see is counted.

@@ -93,6 +93,8 @@ pub fn Run.tick(edit self) -> Step {
   claim @policy() == (old self).policy() and @processor().machine == start.machine
   claim @jobs == old @jobs
   claim @processor().history == start.history + [result] and @processor().now == start.now + 1
+  claim start.allows(result)
+  claim if result is :confidential(id) { (old @workload).has_work[id] }
   claim if @policy() == :protected {
     result.observer() == busiest_step(start.machine, start.now).observer()
   }

@@ -1,8 +1,9 @@
 // Measures where a run's time goes.
 import ./machine { Machine, TaskId, Ticks }
-import ./processor { Step }
+import ./processor { Step, runs, used_this_period }
 import ./protected { busiest_step }
-import ./run { Run }
+import ./run { Run, who_has_work }
+import ./workload { Job }
 
 pub data Tally {
   ran: List<Ticks>,     // For each task.
@@ -19,14 +20,48 @@ pub fn Tally.new(machine: Machine) -> Tally {
 
 pub fn Tally.padding(self) -> Int { @budget_padding + @switch_padding }
 
-pub fn Tally.waited(self, task: TaskId) -> Int { @wanted[task] - @ran[task] }
+pub fn Tally.waited(self, task: TaskId) -> Int {
+  require task < @wanted.size and task < @ran.size
+  claim never panics
+
+  @wanted[task] - @ran[task]
+}
 
 // The counts are those of these steps, so each tick is counted once, under the right heading.
 pub spec fn Tally.describes(self, history: [Step]) -> Bool {
   @ran.sum() + @cleanup + @budget_padding + @switch_padding + @idle == history.size
-    and @budget_padding + @switch_padding == history.count(step => step == :padding)
+    and @padding() == history.count(step => step == :padding)
     and @cleanup == history.count(step => step == :cleanup)
     and @idle == history.count(step => step == :idle)
+}
+
+// Each task's ticks of running and of waiting are those of this run.
+pub spec fn Tally.counts_each_task(self, run: Run) -> Bool {
+  machine = run.processor().machine
+  history = run.processor().history
+  @ran.size == machine.tasks.size
+    and @wanted.size == machine.tasks.size
+    and every id, task in machine.tasks {
+      @ran[id] == history.count(step => runs(step, id, task.kind))
+        and @waited(id) == ticks_waited(machine, run.jobs, history, id)
+    }
+}
+
+// The ticks in which a task had work, and didn't run.
+spec fn ticks_waited(machine: Machine, jobs: [Job], history: [Step], id: Int) -> Int {
+  task = machine.tasks.get(id) else return 0
+  last = history.last() else return 0
+  before = history[..history.size - 1]
+  ticks_waited(machine, jobs, before, id)
+    + Int(wants_to_run(machine, jobs, before, id) and not runs(last, id, task.kind))
+}
+
+spec fn wants_to_run(machine: Machine, jobs: [Job], before: [Step], id: Int) -> Bool {
+  task = machine.tasks.get(id) else return false
+  match task.kind {
+    :ordinary => used_this_period(before, id, task) < task.budget
+    :confidential => who_has_work(machine, jobs, before)[id]
+  }
 }
 
 // Padding counts as unused budget exactly where the busiest run does confidential work.
@@ -49,6 +84,7 @@ pub fn Tally.measure_tick(edit self, edit run: Run, busiest: Step) -> Step {
   claim run.simulates(start.machine, (old run).policy(), (old run).jobs)
   claim run.processor().history == start.history + [result]
   claim if (old self).describes(start.history) { @describes(run.processor().history) }
+  claim if (old self).counts_each_task(old run) { @counts_each_task(run) }
   claim if (old self).splits_padding(old run) { @splits_padding(run) }
 
   for id, task in run.processor().machine.tasks {
@@ -58,6 +94,10 @@ pub fn Tally.measure_tick(edit self, edit run: Run, busiest: Step) -> Step {
     }
 
     @wanted[id] += Int(has_work)
+  }
+
+  prove every id in 0..start.machine.tasks.size {
+    @wanted[id] == (old @wanted)[id] + Int(wants_to_run(start.machine, run.jobs, start.history, id))
   }
 
   step = run.tick()
