@@ -1,5 +1,5 @@
 // Measures where a run's time goes.
-import ./machine { Machine, TaskId, Ticks }
+import ./machine { Machine, Task, TaskId, Ticks }
 import ./processor { Step, runs, used_this_period }
 import ./protected { busiest_step }
 import ./run { Run, who_has_work }
@@ -114,13 +114,53 @@ pub fn Tally.measure_tick(edit self, edit run: Run, busiest: Step) -> Step {
 
 // The work that ordinary tasks had to drop, because a period ended before they got their budget.
 pub fn Tally.dropped(self, run: Run) -> i128 {
+  claim if @counts_each_task(run) {
+    result == lost_work(run.processor().machine, run.processor().history)
+  }
+
   processor = run.processor()
   var dropped = i128(0)
   for id, task in processor.machine.tasks {
+    invariant if @counts_each_task(run) {
+      dropped == range_list(0, id).sum(done => lost_by(processor.machine, processor.history, done))
+    }
+
+    proof budget_is_used_or_lost(processor.machine, processor.history, id)
     if task.kind != :ordinary { continue }
     granted = i128(processor.now / task.period + 1) * task.budget
     dropped += granted - @ran[id] - processor.accounts[id].left
   }
 
   dropped
+}
+
+spec fn lost_work(machine: Machine, history: [Step]) -> Int {
+  range_list(0, machine.tasks.size).sum(id => lost_by(machine, history, id))
+}
+
+// Whenever one of its periods ends, an ordinary task loses the budget that it didn't get in it.
+spec fn lost_by(machine: Machine, history: [Step], id: Int) -> Int {
+  task = machine.tasks.get(id) else return 0
+  if task.kind != :ordinary or history.size == 0 { return 0 }
+  before = lost_by(machine, history[..history.size - 1], id)
+  if history.size % task.period != 0 { return before }
+  period = history[history.size - task.period..]
+  before + task.budget - period.count(step => runs(step, id, task.kind))
+}
+
+// The budget of each period that's over was either used or lost.
+proof fn budget_is_used_or_lost(machine: Machine, history: [Step], id: Int) {
+  require 0 <= id < machine.tasks.size
+
+  spec task = machine.tasks[id]
+  claim if task.kind == :ordinary {
+    history.size / task.period * task.budget
+      == history.count(step => runs(step, id, task.kind))
+        - used_this_period(history, id, task)
+        + lost_by(machine, history, id)
+  }
+
+  if history.size > 0 {
+    budget_is_used_or_lost(machine, history[..history.size - 1], id)
+  }
 }
