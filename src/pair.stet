@@ -29,10 +29,26 @@ pub type Pair {
   claim @differences == count_differences(history(@first), history(@second))
   claim (@earliest is none) == (@differences == 0)
 
+  // The runs look the same up to the difference that's reported, or to the end if there's none.
+  claim every tick in 0..(@earliest?.tick else history(@first).size) {
+    observer_at(@first, tick) == observer_at(@second, tick)
+  }
+  claim if @earliest is some(difference) {
+    difference.tick < history(@first).size
+      and difference.first == observer_at(@first, difference.tick)
+      and difference.second == observer_at(@second, difference.tick)
+      and difference.first != difference.second
+  }
+
   // **Secrecy.** With protection there's never one, whatever the two activities are.
   claim if @first.run.policy() == :protected { @differences == 0 }
 
 spec fn history(side: Side) -> [Step] { side.run.processor().history }
+
+spec fn observer_at(side: Side, tick: Int) -> TaskId? {
+  step = history(side).get(tick) else return none
+  step.observer()
+}
 
 spec fn count_differences(first: [Step], second: [Step]) -> Int {
   claim result >= 0
