@@ -48,6 +48,18 @@ fn jobs_of(loaded: Scenario, activity: Str) -> [Job] {
 }
 
 fn compare(loaded: Scenario, first: Str, second: Str, options: Compare) {
+  // The report is of the scenario's machine, and each activity's runs go under its own name.
+  claim before report.render(comparison, _, _, names) {
+    names.tasks == loaded.task_names
+      and names.first == first
+      and names.second == second
+      and loaded.activities.get(first) is some(first_jobs)
+      and loaded.activities.get(second) is some(second_jobs)
+      and comparison.is_of(loaded.machine, first_jobs, second_jobs, options.ticks)
+  }
+
+  claim if succeeds { report.render called }
+
   var open = Excerpt { start: options.from }, hidden = Excerpt { start: options.from }
   comparison = pair.compare(
     loaded.machine,
@@ -67,6 +79,17 @@ fn compare(loaded: Scenario, first: Str, second: Str, options: Compare) {
 }
 
 fn observe(loaded: Scenario, activity: Str, options: Observe) {
+  // It runs the activity that was named, with protection unless that was turned off.
+  claim before readings.each_stretch(observed, ticks, _) {
+    ticks == options.ticks
+      and observed.processor().machine == loaded.machine
+      and (observed.policy() == :protected) == (not options.unprotected)
+      and loaded.activities.get(activity) is some(jobs)
+      and observed.jobs == jobs
+  }
+
+  claim if succeeds { readings.each_stretch returned _ }
+
   policy: Policy = if options.unprotected { :unprotected } else { :protected }
   var run = Run(loaded.machine, policy, jobs_of(loaded, activity))
   io.with_stdout(add => {

@@ -107,6 +107,19 @@ pub fn Pair.tick(edit self, busiest: Step) -> (Step, Step) {
 // The same two activities, without the protection and with it.
 pub data Comparison { unprotected: Pair, protected: Pair }
 
+pub spec fn Comparison.is_of(
+  self,
+  machine: Machine,
+  first: [Job],
+  second: [Job],
+  ticks: Int,
+) -> Bool {
+  @unprotected.simulates(machine, :unprotected, first, second)
+    and @protected.simulates(machine, :protected, first, second)
+    and @unprotected.first.run.processor().now == ticks
+    and @protected.first.run.processor().now == ticks
+}
+
 // `watch` is given each tick, with the unprotected pair's steps and then the protected pair's.
 pub fn compare(
   machine: Machine,
@@ -115,10 +128,7 @@ pub fn compare(
   ticks: Ticks,
   watch: fn(Ticks, (Step, Step), (Step, Step)),
 ) -> Comparison {
-  claim result.unprotected.simulates(machine, :unprotected, first, second)
-  claim result.protected.simulates(machine, :protected, first, second)
-  claim result.unprotected.first.run.processor().now == ticks
-  claim result.protected.first.run.processor().now == ticks
+  claim result.is_of(machine, first, second, ticks)
   claim result.protected.differences == 0
 
   var open = Pair(machine, :unprotected, first, second)
