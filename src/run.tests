@@ -42,3 +42,16 @@ test "with a long switch, every step is the model's, whenever the work arrives" 
   jobs = [Job { task: 0, at: each(0..50), work: 12 }, Job { task: 2, at: 30, work: 25 }]
   expect steps_of(machine, :protected, jobs, 150) == model.steps_of(machine, :protected, jobs, 150)
 }
+
+// So no time is set aside that confidential tasks could never use.
+test "on any machine, there's an activity that protection costs nothing" (drawn: Drawn) {
+  machine = drawn.machine()
+  var jobs = List<Job>()
+  for at, step in model.busiest_run(machine, drawn.ticks) {
+    if step is :confidential(task) { jobs.push(Job { task, at, work: 1 }) }
+  }
+
+  steps = steps_of(machine, :protected, jobs, drawn.ticks)
+  expect not steps.has(:padding)
+  expect steps == steps_of(machine, :unprotected, jobs, drawn.ticks)
+}
