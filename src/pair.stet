@@ -82,6 +82,7 @@ pub fn Pair.new(machine: Machine, policy: Policy, first: [Job], second: [Job]) -
 // Simulates a tick of both runs, and returns their steps. `busiest` is the busiest run's step.
 pub fn Pair.tick(edit self, busiest: Step) -> (Step, Step) {
   proved require busiest == busiest_step(@first.run.processor().machine, @first.run.processor().now)
+  claim never allocates  // So a longer run needs no more memory.
   spec start = (old self).first.run
   claim @simulates(
     start.processor().machine,
