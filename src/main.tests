@@ -139,6 +139,8 @@ test "wrong input is explained, and exits with 2" with scenarios {
       == refusal("the scenario has no activity named party")
     expect run_command("observe - vote", input: "\nswitch")
       == refusal("-: line 2: expected `switch TICKS`")
+    expect run_command("observe - vote", input: "activity vote")
+      == refusal("-: there's no switch line, such as `switch 2`")
     expect run_command("observe office vote --ticks 0").exit_code == 2
   })
 }

@@ -47,5 +47,12 @@ expect_text err "damaged: the file isn't UTF-8"
 expect_exit 2 "$PROGRAM" observe missing vote
 expect_text err 'no such file or folder'
 
+if [ -w /dev/full ]; then
+  for command in 'observe office vote' 'compare office quiet vote'; do
+    expect_exit 3 sh -c '"$PROGRAM" $0 > /dev/full' "$command"
+    expect_text err 'the output is incomplete'
+  done
+fi
+
 expect_exit 0 "$PROGRAM" --help
 expect_text out usage
