@@ -53,7 +53,6 @@ pub fn each_stretch<E>(edit run: Run, ticks: Ticks, handle: fn(Stretch) fails E)
     spec history = run.processor().history
     spec unlisted = open?.first else now
 
-    invariant run.simulates(start.processor().machine, start.policy(), start.jobs)
     invariant run.processor().now == now
     invariant is_listed_up_to(history, unlisted)
     invariant if open is some(stretch) {

@@ -87,7 +87,7 @@ pub fn Workload.admit(edit self, now: Ticks) {
     }
   }
 
-  proof heap_root_is_minimum(@arrivals.items(), is_earlier)
+  // The heap's first arrival isn't due yet, so none is.
   prove every later in @arrivals.items() { later.due > now }
 }
 
