@@ -35,6 +35,7 @@ pub fn each_stretch<E>(edit run: Run, ticks: Ticks, handle: fn(Stretch) fails E)
   spec start = old run
   claim run.simulates(start.processor().machine, start.policy(), start.jobs)
   claim if succeeds { run.processor().now == ticks }
+  claim if fails { pass_on failed _ }
 
   // Each stretch really happened, and no ordinary tick is left out.
   claim if succeeds {
