@@ -108,6 +108,7 @@ pub fn Pair.tick(edit self, busiest: Step) -> (Step, Step) {
 // The same two activities, without the protection and with it.
 pub data Comparison { unprotected: Pair, protected: Pair }
 
+// These are the two activities' runs on this machine, under each policy, for this many ticks.
 pub spec fn Comparison.is_of(
   self,
   machine: Machine,
@@ -139,7 +140,6 @@ pub fn compare(
   for tick in 0..ticks {
     invariant open.simulates(machine, :unprotected, first, second)
     invariant hidden.simulates(machine, :protected, first, second)
-
     invariant open.first.run.processor().now == tick and hidden.first.run.processor().now == tick
     invariant busiest.machine == machine and busiest.history == busiest_run(machine, tick)
 

@@ -13,13 +13,12 @@ type Scheduler = unprotected(Processor) | protected(Kernel)
 pub type Run {
   scheduler: Scheduler,
   pub readonly workload: Workload,
-  pub readonly jobs: ProofOnly<List<Job>>,
+  pub readonly jobs: ProofOnly<List<Job>>,  // The activity that it started with.
 }
   claim @workload.has_work == who_has_work(@processor().machine, @jobs, @processor().history)
   claim holds_unfinished_work(@workload, @jobs, @processor().history)
 
-  // Every step so far keeps its scheduler's rules, given the work that the jobs had brought by
-  // then.
+  // Every step so far keeps its scheduler's rules, given the work that had arrived by then.
   claim every tick, step in @processor().history {
     follows(@policy(), @processor().machine, @jobs, @processor().history[..tick], step)
   }
@@ -106,6 +105,8 @@ pub fn Run.tick(edit self) -> Step {
 
   prove follows((old self).policy(), start.machine, @jobs, start.history, step)
   if step is :confidential(task) { @workload.work_on(task) }
+
+  // The step's work has been taken off, and admitting the next tick's jobs changes no total.
   prove @scheduler.processor().history == start.history + [step]
   prove @scheduler.processor().now == start.now + 1
   prove holds_unfinished_work(@workload, @jobs, start.history + [step])

@@ -1,5 +1,5 @@
 // Measures where a run's time goes.
-import ./machine { Machine, Task, TaskId, Ticks }
+import ./machine { Machine, TaskId, Ticks }
 import ./processor { Step, runs, used_this_period }
 import ./protected { busiest_step }
 import ./run { Run, who_has_work }
