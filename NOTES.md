@@ -23,3 +23,4 @@
 - A confidential task counts as waiting whenever it has work and isn't running, even if it's out of budget.
 - A padded tick counts as unused budget if the busiest run does confidential work in it, and otherwise as a switch.
 - Names are single words, which are compared exactly, and can't have `#` or control characters.
+- If the reader of the output goes away, as with `| head`, the command ends quietly with 141.

@@ -48,14 +48,31 @@ Tasks are listed from the highest priority to the lowest, and their first period
 The *busiest run* is what an unprotected scheduler would do if every confidential task always had work. It depends on nothing secret. The protected kernel (src/protected.stet) plays it a little ahead of time on a second set of counters, and gives ordinary tasks exactly the ticks that they have there. It fills the gaps with any confidential work that has budget and can be cleaned up in time, then with cleanup, and only then with padding. That takes four counters for each task, and no allocation.
 
 ## What's proved
-These hold for every machine, every private activity and every tick:
+These hold for every machine, every private activity and every tick of the runs that the commands make.
+
+**The scheduler** (src/rules.stet, src/processor.stet and src/run.stet)
 - With protection, ordinary tasks run in the same ticks, and so read the same clock, whatever the confidential tasks do.
 - No task runs for more than its budget in a period, and no ordinary task runs before the cleanup is done.
-- With protection, a ready ordinary task waits through padding only in a tick that busy confidential tasks would have taken. If it got that tick, it would know that they aren't that busy.
-- With protection, the confidential tasks that have work and budget are all kept waiting only if an ordinary task runs now, or is due before the cleanup could be over. Otherwise the one with the highest priority runs.
+- With protection, a ready ordinary task waits through padding only in a tick that the busiest run spends on confidential work or its cleanup.
+- With protection, the confidential tasks that have work and budget are all kept waiting only if an ordinary task runs now, or is due before the cleanup could be over. When one runs, it's the one with the highest priority.
 - The protected kernel calls a tick padding exactly when it idles while a task is ready.
-- A comparison counts every tick in which the two runs look different to ordinary tasks. Its totals of padding, cleanup and idle ticks are exact, and with the tasks' ticks they add up to the length of the run.
+- Without protection, each tick goes to the ready task with the highest priority, or to the cleanup that it's waiting for.
+- A confidential task has work exactly while its jobs have brought more than it has done. So no job is early, late or lost.
 
-The proofs are about simulated ticks, and say nothing about the timing of real hardware.
+**`compare`** (src/pair.stet, src/tally.stet and src/main.stet)
+- It runs the scenario's machine and the two activities that were named, with and without protection, for the ticks that were asked for.
+- It counts every tick in which the two runs look different to ordinary tasks, and finds the first of them, and who ran in it.
+- Each figure is exact: every task's ticks of running and of waiting, cleanup, both kinds of padding, idle ticks and lost ordinary work. The ticks that were spent add up to the length of the run.
 
-Only tested: reading scenarios and options, the arrival of jobs, each task's own totals, lost work, the two kinds of padding, where the first difference is, and all that's printed. Indexes and overflow are checked at run time where they aren't proved. Whole protected runs are also tested against a slow model.
+**`observe`** (src/readings.stet and src/main.stet)
+- It runs the scenario's machine and the activity that was named, for the ticks that were asked for, with protection unless that's turned off.
+- Unless the output fails, the stretches that it finds cover exactly the ticks that each ordinary task ran in. They come in order, and none is split or repeated.
+
+### Where the proofs stop
+They start from a scenario and options that have been read, and end at the figures and stretches that are handed over for printing. They're about simulated ticks, and say nothing about the timing of real hardware. They don't rule out a panic: indexes and overflow are checked at run time where they aren't proved. They take Stet's standard library, such as its heap, as correct.
+
+### What's only tested
+- Reading scenarios and options, the exit codes, and all that's printed. That includes which figure goes in which cell, the percentages and the charts.
+- That some activity really uses all the time that protection sets aside, so that nothing is padded.
+
+src/model.tests is a slow model of both schedulers, which shares no logic with them. On small generated scenarios, tests compare it with every step of a run (confidential work, cleanup and padding too), every figure, all that `observe` prints, and the table and the tasks' chart rows that `compare` prints. The report's sentences, and the charts' other rows, have fixed examples. test/large.sh runs the built program at large sizes.
