@@ -54,6 +54,15 @@ test "a lower confidential task's cleanup delays a higher one, but never an ordi
   expect schedule(machine, ["..........xxxx", "", ".......xxx"], 14) == "==b....CC~~=bA"
 }
 
+test "lower confidential work doesn't take the cleanup that an ordinary task is waiting for" {
+  tasks = [confidential(1, 3), ordinary(2, 10), confidential(1, 3)]
+  machine = Machine { tasks, longest_switch: 2 }
+
+  // If C took tick 10, there'd be no time to clean up after A at tick 12, and 13 would be padded.
+  busy = "x".repeat(15)
+  expect schedule(machine, [busy, "", busy], 15) == "A~bA~bAC~A~~A~b"
+}
+
 test "with no ordinary task, late work runs at once" {
   machine = Machine { tasks: [confidential(4, 8)], longest_switch: 1000 }
   expect schedule(machine, ["....xxxxxxxxxxxx"], 16) == "....AAAAAAAA~~~~"
