@@ -126,6 +126,15 @@ test "ordinary tasks lose only what busy confidential ones would take" (
   }
 }
 
+test "protection changes nothing if every confidential task is always busy" (
+  drawn: DrawnTasks,
+  switch: Switch,
+) {
+  machine = machine_of(drawn, switch)
+  expect steps_of(machine, drawn.map(_ => u64.max_value()))
+    == model.busiest_run(machine, run_length)
+}
+
 test "nothing is padded on a machine with only one kind of task" (
   drawn: DrawnTasks,
   kind: Kind,

@@ -2,7 +2,7 @@
 // they can be claimed of a whole run, and so that a slip in the code can't change them too.
 import ./machine { Kind, Machine }
 import ./processor { Step, cleanup_due }
-import ./protected { busiest_step }
+import ./protected { busiest_run, busiest_step }
 import ./unprotected { is_ready }
 
 // All that a scheduler has to go on in a tick. `has_work` says which confidential tasks want to
@@ -11,6 +11,7 @@ pub spec data Situation { machine: Machine, before: List<Step>, has_work: List<B
 
 pub spec fn Situation.permits(self, step: Step) -> Bool {
   @keeps_secret(step)
+    and @departs_only_to_hide(step)
     and @delays_only_to_hide(step)
     and @holds_back_only_to_hide(step)
     and @names_padding(step)
@@ -20,6 +21,15 @@ pub spec fn Situation.permits(self, step: Step) -> Bool {
 // **Secrecy.** Which ordinary task runs, if any, depends only on the declarations and the clock.
 pub spec fn Situation.keeps_secret(self, step: Step) -> Bool {
   step.observer() == busiest_step(@machine, @before.size).observer()
+}
+
+// **No cost at full load.** Until a confidential task has no work for a tick that it gets in the
+// busiest run, there's nothing to hide. So the run is the busiest run, which is never padded.
+pub spec fn Situation.departs_only_to_hide(self, step: Step) -> Bool {
+  busiest = busiest_step(@machine, @before.size)
+  step == busiest
+    or @before != busiest_run(@machine, @before.size)
+    or (busiest is :confidential(id) and @has_work.get(id) != true)
 }
 
 // **No needless padding.** An ordinary task only waits through a tick that busy confidential tasks
