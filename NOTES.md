@@ -8,8 +8,8 @@
 ## Rules that must always hold
 1. Ordinary tasks run in the same ticks, and so read the same clock, whatever the confidential tasks do.
 2. A confidential task never runs for more than its budget in one of its periods.
-3. The processor idles while an ordinary task waits only in a tick that busy confidential tasks would have taken.
-4. A confidential task that has work and budget is kept from a spare tick only if cleaning up after it would delay an ordinary task.
+3. The processor idles while an ordinary task waits only in a tick that busy confidential tasks would have taken. If they're all busy all the time, nothing is padded.
+4. A confidential task that has work and budget is kept from a spare tick only if cleaning up after it would delay an ordinary task. A tick isn't spare if an ordinary task is waiting for cleanup, and no task above that one has budget left.
 5. An ordinary task never runs before the kernel has cleaned up after confidential work.
 6. The report tells the truth: every tick is counted once, and a difference that an ordinary task could see is shown.
 

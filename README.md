@@ -45,7 +45,7 @@ A scenario is a file like [examples/office.txt](examples/office.txt), or `-` for
 Tasks are listed from the highest priority to the lowest, and their first periods all start at tick 0.
 
 ## How it works
-The *busiest run* is what an unprotected scheduler would do if every confidential task always had work. It depends on nothing secret. The protected kernel (src/protected.stet) plays it a little ahead of time on a second set of counters, and gives ordinary tasks exactly the ticks that they have there. It fills the gaps with any confidential work that has budget and can be cleaned up in time, then with cleanup, and only then with padding. That takes four counters for each task, and no allocation.
+The *busiest run* is what an unprotected scheduler would do if every confidential task always had work. It depends on nothing secret. The protected kernel (src/protected.stet) plays it a little ahead of time on a second set of counters, and gives ordinary tasks exactly the ticks that they have there. It fills the gaps with any confidential work that has budget and can be cleaned up in time, then with cleanup, and only then with padding. But once an ordinary task is next in line, with no budget left above it, its cleanup comes before any lower work, as it does without protection. That takes four counters for each task, and no allocation.
 
 ## What's proved
 These hold for every machine, every private activity and every tick of the runs that the commands make.
@@ -53,8 +53,9 @@ These hold for every machine, every private activity and every tick of the runs 
 **The scheduler** (src/rules.stet, src/processor.stet and src/run.stet)
 - With protection, ordinary tasks run in the same ticks, and so read the same clock, whatever the confidential tasks do.
 - No task runs for more than its budget in a period, and no ordinary task runs before the cleanup is done.
+- With protection, a run is the busiest run, and so has no padding, until a confidential task has no work for a tick that it gets there. So protection costs nothing if they're all busy all the time.
 - With protection, a ready ordinary task waits through padding only in a tick that the busiest run spends on confidential work or its cleanup.
-- With protection, the confidential tasks that have work and budget are all kept waiting only if an ordinary task runs now, or is due before the cleanup could be over. When one runs, it's the one with the highest priority.
+- With protection, the confidential tasks that have work and budget are all kept waiting only if an ordinary task runs now, or is due before the cleanup could be over, or is next in line and the kernel is cleaning up for it. When one of them runs, it's the one with the highest priority.
 - The protected kernel calls a tick padding exactly when it idles while a task is ready.
 - Without protection, each tick goes to the ready task with the highest priority, or to the cleanup that it's waiting for.
 - A confidential task has work exactly while its jobs have brought more than it has done. So no job is early, late or lost.
@@ -73,6 +74,5 @@ They start from a scenario and options that have been read, and end at the figur
 
 ### What's only tested
 - Reading scenarios and options, the exit codes, and all that's printed. That includes which figure goes in which cell, the percentages and the charts.
-- That some activity really uses all the time that protection sets aside, so that nothing is padded.
 
 src/model.tests is a slow model of both schedulers, which shares no logic with them. On small generated scenarios, tests compare it with every step of a run (confidential work, cleanup and padding too), every figure, all that `observe` prints, and the table and the tasks' chart rows that `compare` prints. The report's sentences, and the charts' other rows, have fixed examples. test/large.sh runs the built program at large sizes.

@@ -65,10 +65,13 @@ fn unprotected_run(machine: Machine, jobs: [Job], ticks: Int) -> List<Step> {
   steps
 }
 
+fn endless_jobs(machine: Machine) -> List<Job> {
+  List.filled_by(machine.tasks.size, task => Job { task, at: 0, work: 1 << 56 })
+}
+
 // What the unprotected scheduler does if no task ever runs out of work.
 pub fn busiest_run(machine: Machine, ticks: Int) -> List<Step> {
-  endless = List.filled_by(machine.tasks.size, task => Job { task, at: 0, work: 1 << 56 })
-  unprotected_run(machine, endless, ticks)
+  unprotected_run(machine, endless_jobs(machine), ticks)
 }
 
 fn protected_run(machine: Machine, jobs: [Job], ticks: Int) -> List<Step> {
@@ -81,6 +84,10 @@ fn protected_run(machine: Machine, jobs: [Job], ticks: Int) -> List<Step> {
 fn protected_step(machine: Machine, jobs: [Job], before: [Step], busiest: [Step]) -> Step {
   now = before.size
   if busiest[now] is :ordinary(_) { return busiest[now] }
+
+  // Only unused budget is handed down, and there's none above an ordinary task that's next in line.
+  next_in_line = ready_steps(machine, endless_jobs(machine), before).first()
+  if next_in_line is some(:ordinary(_)) and cleanup_left(machine, before) > 0 { return :cleanup }
 
   ready = ready_steps(machine, jobs, before)
   if ready.first_where(step => step is :confidential(_)) is some(work) {

@@ -3,10 +3,11 @@
 // Ordinary tasks get exactly the ticks that they'd get in the *busiest run*, which is what the
 // unprotected scheduler does when every confidential task always has work. That run depends only on
 // the declarations. The gaps between those ticks are filled with the confidential work that there
-// really is, then with its cleanup, and last with padding.
+// really is, then with its cleanup, and last with padding. But only unused budget is handed down:
+// the switch to an ordinary task that's next in line comes before any work below that task.
 import ./machine { Machine, Ticks }
-import ./processor { Processor, Step, used_this_period }
-import ./rules { Situation }
+import ./processor { Processor, Step, cleanup_due, used_this_period }
+import ./rules { Situation, has_budget, is_ordinary_task_next }
 import ./unprotected
 
 // The first steps of the busiest run.
@@ -78,12 +79,16 @@ pub fn Kernel.tick(edit self, has_work: [Bool]) -> Step {
 
   // The scout has either seen past any cleanup, or stopped at an ordinary tick.
   prove gap >= start.dirty + 2 or busiest_step(start.machine, @scout.now) is :ordinary(_)
-  step = if gap > 0 {
-    fill_gap(@processor, has_work, ticks_after: gap - 1)
-  } else {
+  step = if gap == 0 {
     advance(edit @scout, @all_busy)
+  } else if is_switching(@processor) {
+    :cleanup
+  } else {
+    fill_gap(@processor, has_work, ticks_after: gap - 1)
   }
 
+  proof cleanup_comes_first(start.machine, start.now + 1, @scout.now)
+  proof busiest_goes_by_budget(start.machine, start.now)
   proof ordinary_budgets_agree(start.machine, start.history)
   @processor.execute(step)
   step
@@ -108,6 +113,17 @@ fn advance(edit scout: Processor, all_busy: [Bool]) -> Step {
   claim result == busiest_step(scout.machine, old scout.now) and (old scout).allows(result)
 
   unprotected.tick(edit scout, all_busy)
+}
+
+// Whether the first task that has budget left is an ordinary one, which is waiting for cleanup.
+// Work below it would put that cleanup off, which could leave no time for a task above it.
+fn is_switching(processor: Processor) -> Bool {
+  claim result
+    == (processor.dirty > 0 and is_ordinary_task_next(processor.machine, processor.history))
+
+  if processor.dirty == 0 { return false }
+  first = processor.accounts.find_where(account => account.left > 0) else return false
+  processor.machine.tasks[first].kind == :ordinary
 }
 
 // Chooses the step for a tick that no ordinary task gets. Nor does one get the next `ticks_after`.
@@ -150,5 +166,34 @@ proof fn ordinary_budgets_agree(machine: Machine, history: [Step]) {
   // The two runs agree on each ordinary tick, and so on any count of them.
   prove every tick in 0..history.size {
     busiest_run(machine, history.size)[tick] == busiest_step(machine, tick)
+  }
+}
+
+// The busiest run has no ordinary tick until it has had time for the cleanup that's due.
+proof fn cleanup_comes_first(machine: Machine, from: Int, to: Int) {
+  require from >= 0
+
+  spec due = cleanup_due(busiest_run(machine, from), machine.longest_switch)
+  claim if from <= to {
+    cleanup_due(busiest_run(machine, to), machine.longest_switch) >= due - (to - from)
+  }
+
+  claim if from <= to and busiest_step(machine, to) is :ordinary(_) { to - from >= due }
+
+  if from < to { cleanup_comes_first(machine, from, to - 1) }
+}
+
+// Every task has work in the busiest run, so each step is for the first one that has budget left.
+proof fn busiest_goes_by_budget(machine: Machine, tick: Int) {
+  require tick >= 0
+
+  spec before = busiest_run(machine, tick)
+  claim match busiest_step(machine, tick) {
+    :ordinary(id) | :confidential(id) => has_budget(machine, before, id)
+      and every higher in 0..id { not has_budget(machine, before, higher) }
+    :cleanup => is_ordinary_task_next(machine, before)
+      or every id in 0..machine.tasks.size { not has_budget(machine, before, id) }
+    :idle => every id in 0..machine.tasks.size { not has_budget(machine, before, id) }
+    :padding => false
   }
 }

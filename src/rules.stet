@@ -1,7 +1,7 @@
 // What the protected scheduler promises of each step. The rules read none of its counters, so that
 // they can be claimed of a whole run, and so that a slip in the code can't change them too.
 import ./machine { Kind, Machine }
-import ./processor { Step, cleanup_due }
+import ./processor { Step, cleanup_due, used_this_period }
 import ./protected { busiest_run, busiest_step }
 import ./unprotected { is_ready }
 
@@ -41,9 +41,10 @@ pub spec fn Situation.delays_only_to_hide(self, step: Step) -> Bool {
 }
 
 // Confidential work only waits for an ordinary task that runs now, or that's due before the cleanup
-// could be over.
+// could be over, or for the switch to one that's next in line.
 pub spec fn Situation.holds_back_only_to_hide(self, step: Step) -> Bool {
   if step is :confidential(_) or not @has_ready(:confidential) { return true }
+  if step is :cleanup and is_ordinary_task_next(@machine, @before) { return true }
   cleanup = min(cleanup_due(@before, @machine.longest_switch) + 1, @machine.longest_switch)
   any tick in @before.size..=@before.size + cleanup { busiest_step(@machine, tick) is :ordinary(_) }
 }
@@ -66,4 +67,18 @@ pub spec fn Situation.has_ready(self, kind: Kind) -> Bool {
 
 spec fn Situation.is_ready(self, id: Int, kind: Kind) -> Bool {
   is_ready(@machine, @before, @has_work, id) and @machine.tasks[id].kind == kind
+}
+
+// An ordinary task has budget left, and no task above it has any.
+pub spec fn is_ordinary_task_next(machine: Machine, before: [Step]) -> Bool {
+  any id, task in machine.tasks {
+    task.kind == :ordinary
+      and has_budget(machine, before, id)
+      and every higher in 0..id { not has_budget(machine, before, higher) }
+  }
+}
+
+pub spec fn has_budget(machine: Machine, before: [Step], id: Int) -> Bool {
+  task = machine.tasks.get(id) else return false
+  used_this_period(before, id, task) < task.budget
 }
