@@ -56,7 +56,7 @@ These hold for every machine, every private activity and every tick of the runs 
 - With protection, a run is the busiest run, and so has no padding, until a confidential task has no work for a tick that it gets there. So protection costs nothing if they're all busy all the time.
 - With protection, a ready ordinary task waits through padding only in a tick that the busiest run spends on confidential work or its cleanup.
 - With protection, the confidential tasks that have work and budget are all kept waiting only if an ordinary task runs now, or is due before the cleanup could be over, or is next in line and the kernel is cleaning up for it. When one of them runs, it's the one with the highest priority.
-- The protected kernel calls a tick padding exactly when it idles while a task is ready.
+- The protected kernel never idles while there's cleanup to do. It calls a tick padding exactly when it idles while a task is ready.
 - Without protection, each tick goes to the ready task with the highest priority, or to the cleanup that it's waiting for.
 - A confidential task has work exactly while its jobs have brought more than it has done. So no job is early, late or lost.
 

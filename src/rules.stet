@@ -14,6 +14,7 @@ pub spec fn Situation.permits(self, step: Step) -> Bool {
     and @departs_only_to_hide(step)
     and @delays_only_to_hide(step)
     and @holds_back_only_to_hide(step)
+    and @cleans_up_first(step)
     and @names_padding(step)
     and @keeps_priorities(step)
 }
@@ -47,6 +48,11 @@ pub spec fn Situation.holds_back_only_to_hide(self, step: Step) -> Bool {
   if step is :cleanup and is_ordinary_task_next(@machine, @before) { return true }
   cleanup = min(cleanup_due(@before, @machine.longest_switch) + 1, @machine.longest_switch)
   any tick in @before.size..=@before.size + cleanup { busiest_step(@machine, tick) is :ordinary(_) }
+}
+
+// No tick is wasted while there's cleanup to do, since what's left could hold back work later.
+pub spec fn Situation.cleans_up_first(self, step: Step) -> Bool {
+  step is not :padding | :idle or cleanup_due(@before, @machine.longest_switch) == 0
 }
 
 // A tick that's lost while any task is ready is reported as padding, and no other tick is.
