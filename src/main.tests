@@ -122,6 +122,19 @@ test "--from and --width choose the ticks to draw, up to the end of the run" wit
   })
 }
 
+// The labels of the rows in a chart or a table.
+fn labels_in(rows: Str) -> List<Str> {
+  rows.lines().map(row => row.trim_prefix("  ").cut_text("  ").0).filter(label => label != "")
+}
+
+test "a task named cleanup can be told from the kernel's cleanup" with scenarios {
+  with_tool(() => {
+    report = run_command("compare - quiet vote", input: office.replace("mail", "cleanup")).stdout
+    time_spent = report.cut_text("Ticks spent waiting").0.split_text("\n\n").last() else ""
+    expect labels_in(time_spent).count(label => label == "cleanup") == 1
+  })
+}
+
 test "an activity can't be told from itself" with scenarios {
   with_tool(() => {
     expect run_command("compare office vote vote --ticks 1").stdout.starts_with(
