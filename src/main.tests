@@ -135,6 +135,22 @@ test "a task named cleanup can be told from the kernel's cleanup" with scenarios
   })
 }
 
+test "no two rows have the same label, even if a task is named by a word in the report"
+    with scenarios {
+  with_tool(() => {
+    words = Set.of(run_command("compare office quiet vote").stdout.words().map(word => copy word))
+    for word in words {
+      if word.has('#') or word is "ballots" | "payroll" { continue }
+      report = run_command("compare - quiet vote", input: office.replace("mail", word)).stdout
+      sections = report.split_text("\n\n").list()
+      for rows in [sections[1], sections[3]] + sections[5].split_text("\nTicks ").list() {
+        labels = labels_in(rows)
+        expect labels.filter(label => labels.count(other => other == label) > 1) == []
+      }
+    }
+  })
+}
+
 test "an activity can't be told from itself" with scenarios {
   with_tool(() => {
     expect run_command("compare office vote vote --ticks 1").stdout.starts_with(
