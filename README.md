@@ -7,18 +7,18 @@ A works council's confidential jobs share a computer with company software, whic
 
 That runs two private activities, first without the protection and then with it. Here's part of the report. Without protection, payroll can tell that there's a vote:
 
-                            0         10        20        30
-    ballots    holiday      ........................................
-               strike-vote  ..ooooo.........................ooooo...
-    payroll    holiday      ..########......................########
-               strike-vote  .........######..##....................#
+                               0         10        20        30
+    ballots       holiday      ........................................
+                  strike-vote  ..ooooo.........................ooooo...
+    payroll       holiday      ..########......................########
+                  strike-vote  .........######..##....................#
 
 With it, payroll can't, because the kernel pads (`=`) the time that the council and the cleanup after it (`~`) could have taken:
 
-    payroll   holiday      ..........#####..###....................
-              strike-vote  ..........#####..###....................
-    (kernel)  holiday      ..========......................========
-              strike-vote  .......~~=...........................~~=
+    payroll       holiday      ..........#####..###....................
+                  strike-vote  ..........#####..###....................
+    (the kernel)  holiday      ..========......................========
+                  strike-vote  .......~~=...........................~~=
 
     Privacy costs 272 idle ticks (27.2%) in holiday, and 34 idle ticks (3.4%) in strike-vote.
 

@@ -13,6 +13,7 @@ pub data Excerpt { start: Ticks, steps: List<(Step, Step)> = [] }
 
 pub data Names { tasks: List<Text>, first: Text, second: Text }
 
+// The rows that aren't a task's have a space in their labels, which no task's name can.
 pub fn draw(excerpt: Excerpt, machine: Machine, names: Names) -> Text {
   var rows: List<List<Text>> = [["", "", ruler(excerpt)]]
   for id, task in machine.tasks {
@@ -20,7 +21,7 @@ pub fn draw(excerpt: Excerpt, machine: Machine, names: Names) -> Text {
     rows.append(two_rows(excerpt, names.tasks[id], names, step => step == own))
   }
 
-  rows.append(two_rows(excerpt, "(kernel)", names, step => step is :cleanup | :padding))
+  rows.append(two_rows(excerpt, "(the kernel)", names, step => step is :cleanup | :padding))
 
   marks = line_of(excerpt, ((first, second)) => if first.observer() == second.observer() {
     ' '
@@ -28,7 +29,7 @@ pub fn draw(excerpt: Excerpt, machine: Machine, names: Names) -> Text {
     '^'
   })
 
-  if not marks.is_blank() { rows.push(["(noticed)", "", marks.trim_end()]) }
+  if not marks.is_blank() { rows.push(["(noticed at)", "", marks.trim_end()]) }
   unicode.format_table(rows, [])
 }
 

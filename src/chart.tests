@@ -11,14 +11,14 @@ test "each step is drawn in its own row, and a difference is marked" {
   ]
 
   expect draw(Excerpt { start: 7, steps }, machine, names) == """
-                   7
-    wählen     a   ....
-               bb  o...
-    mail       a   .##.
-               bb  ..#.
-    (kernel)   a   =...
-               bb  .~..
-    (noticed)       ^
+                      7
+    wählen        a   ....
+                  bb  o...
+    mail          a   .##.
+                  bb  ..#.
+    (the kernel)  a   =...
+                  bb  .~..
+    (noticed at)       ^
 
     """
 }

@@ -44,28 +44,28 @@ test "compare reports the leak, and what it costs to close it" with scenarios {
     Without protection, ordinary tasks see a difference in 6 of 12 ticks.
     The first is at tick 1, when payroll runs in quiet and no ordinary task runs in vote.
 
-                      0         10
-    mail       quiet  #.....#.....
-               vote   #.....#.....
-    ballots    quiet  ............
-               vote   .oo.........
-    payroll    quiet  .###........
-               vote   .....#.##...
-    (kernel)   quiet  ............
-               vote   ...~~.......
-    (noticed)          ^^^ ^ ^^
+                         0         10
+    mail          quiet  #.....#.....
+                  vote   #.....#.....
+    ballots       quiet  ............
+                  vote   .oo.........
+    payroll       quiet  .###........
+                  vote   .....#.##...
+    (the kernel)  quiet  ............
+                  vote   ...~~.......
+    (noticed at)          ^^^ ^ ^^
 
     With protection, ordinary tasks see the same schedule and clock readings for 12 ticks.
 
-                     0         10
-    mail      quiet  #.....#.....
-              vote   #.....#.....
-    ballots   quiet  ............
-              vote   .oo.........
-    payroll   quiet  .......###..
-              vote   .......###..
-    (kernel)  quiet  .=====......
-              vote   ...~~=......
+                         0         10
+    mail          quiet  #.....#.....
+                  vote   #.....#.....
+    ballots       quiet  ............
+                  vote   .oo.........
+    payroll       quiet  .......###..
+                  vote   .......###..
+    (the kernel)  quiet  .=====......
+                  vote   ...~~=......
 
     # ordinary task   o confidential task   ~ cleanup   = padding   . not running
 
@@ -74,7 +74,7 @@ test "compare reports the leak, and what it costs to close it" with scenarios {
       mail                                       2            2          2          2
       ballots                                    0            2          0          2
       payroll                                    3            3          3          3
-      cleanup                                    0            2          0          2
+      cleanup for a switch                       0            2          0          2
       padding for unused budget                  0            0          3          0
       padding for a switch                       0            0          2          1
       nothing ready                              7            3          2          2
@@ -115,9 +115,9 @@ test "compare reports the ordinary work that each of the four runs loses" with s
 test "--from and --width choose the ticks to draw, up to the end of the run" with scenarios {
   with_tool(() => {
     expect run_command("compare office quiet vote --from 6 --width 3").stdout
-      .contains("6\nmail      quiet  #..\n")
+      .contains("6\nmail          quiet  #..\n")
     expect run_command("compare office quiet vote --from 5 --ticks 7").stdout
-      .contains("5\nmail      quiet  .#\n")
+      .contains("5\nmail          quiet  .#\n")
     expect run_command("compare office quiet vote --from 7 --ticks 7").exit_code == 2
   })
 }
@@ -247,7 +247,7 @@ fn model_table(drawn: Drawn) -> List<Text> {
   }
 
   rows.append([
-    table_row("cleanup", drawn, (steps, _) => steps.count(step => step == :cleanup)),
+    table_row("cleanup for a switch", drawn, (steps, _) => steps.count(step => step == :cleanup)),
     table_row("padding for unused budget", drawn, (steps, _) => model.padding(machine, steps).0),
     table_row("padding for a switch", drawn, (steps, _) => model.padding(machine, steps).1),
     table_row("nothing ready", drawn, (steps, _) => steps.count(step => step == :idle)),

@@ -19,7 +19,8 @@ fn observer_name(observer: TaskId?, names: Names) -> Str {
   if observer is some(task) { names.tasks[task] } else { "no ordinary task" }
 }
 
-// Shows where the time went, with a column for each of the four runs.
+// Shows where the time went, with a column for each of the four runs. The rows that aren't a task's
+// have a space in their labels, which no task's name can.
 fn time_table(comparison: Comparison, names: Names) -> Text {
   var rows: List<List<Text>> = [
     ["", "unprotected", "unprotected", "protected", "protected"],
@@ -30,7 +31,7 @@ fn time_table(comparison: Comparison, names: Names) -> Text {
     rows.push(row(comparison, name, side => side.tally.ran[task]))
   }
 
-  rows.push(row(comparison, "cleanup", side => side.tally.cleanup))
+  rows.push(row(comparison, "cleanup for a switch", side => side.tally.cleanup))
   rows.push(row(comparison, "padding for unused budget", side => side.tally.budget_padding))
   rows.push(row(comparison, "padding for a switch", side => side.tally.switch_padding))
   rows.push(row(comparison, "nothing ready", side => side.tally.idle))
