@@ -51,3 +51,17 @@ END
 
 "$PROGRAM" compare extreme quiet flood --ticks 100000 --width $most > out
 expect_text 'costs 99,999 idle ticks (100.0%) in quiet, and 0 idle ticks (0.0%) in flood.'
+
+# Reading this takes well under a second, unless each job pays for its activity's name.
+awk 'BEGIN {
+  for (long = "x"; length(long) < 8000000; ) long = long long
+  print "switch 1"
+  print "confidential ballots budget 1 period 10"
+  print "ordinary payroll budget 1 period 10"
+  print "activity quiet"
+  print "activity", long
+  for (i = 0; i < 400000; i++) print "job ballots at", i, "work 1"
+}' > wordy
+
+timeout 20 "$PROGRAM" observe wordy quiet --ticks 3 > out || { echo "wordy: exit code $?"; exit 1; }
+expect_text 'payroll 2-2'
