@@ -52,15 +52,20 @@ END
 "$PROGRAM" compare extreme quiet flood --ticks 100000 --width $most > out
 expect_text 'costs 99,999 idle ticks (100.0%) in quiet, and 0 idle ticks (0.0%) in flood.'
 
-# Reading this takes well under a second, unless each job pays for its activity's name.
+# Reading this takes well under a second, unless a line costs more for the lines above it. Each
+# part of a line is very long once, and then each kind of line comes many times.
 awk 'BEGIN {
-  for (long = "x"; length(long) < 8000000; ) long = long long
-  print "switch 1"
+  for (long = "0"; length(long) < 8000000; ) long = long long
+  print "switch", long "1", "#", long
   print "confidential ballots budget 1 period 10"
   print "ordinary payroll budget 1 period 10"
+  print "confidential", long, "budget 1 period 10"
   print "activity quiet"
   print "activity", long
+  print "job", long, "at 0 work 1"
   for (i = 0; i < 400000; i++) print "job ballots at", i, "work 1"
+  for (i = 0; i < 200000; i++) print "confidential t" i, "budget 1 period 10\n\n# A comment."
+  for (i = 0; i < 200000; i++) print "activity a" i "\njob t" i, "at 0 work 1"
 }' > wordy
 
 timeout 20 "$PROGRAM" observe wordy quiet --ticks 3 > out || { echo "wordy: exit code $?"; exit 1; }
