@@ -42,8 +42,7 @@ type Draft {
   longest_switch: Ticks? = none,
   tasks: List<Task> = [],
   task_ids: Map<Text, TaskId> = Map(),
-  activities: Map<Text, List<Job>> = Map(),
-  activity: Text? = none,  // The one that jobs are being added to.
+  activities: Map<Text, List<Job>> = Map(),  // Jobs are added to the last one.
 }
 
 pub fn parse(text: Str) -> Scenario {
@@ -96,7 +95,6 @@ fn Draft.add_activity(edit self, words: [Str]) {
   if @activities.has(name) { fail Problem.second_activity }
 
   @activities[name] = []
-  @activity = name
 }
 
 fn Draft.add_job(edit self, words: [Str]) {
@@ -107,10 +105,12 @@ fn Draft.add_job(edit self, words: [Str]) {
     else => fail Problem.bad_job
   }
 
-  activity = @activity else fail Problem.no_activity
+  if @activities.is_empty() { fail Problem.no_activity }
   task = @task_ids.get(name) else fail Problem.unknown_task
   if @tasks[task].kind == :ordinary { fail Problem.ordinary_job }
-  @activities[activity].push(Job { task, at: parse_ticks(at), work: parse_length(work), interval })
+
+  job = Job { task, at: parse_ticks(at), work: parse_length(work), interval }
+  @activities.value_at(@activities.size - 1).push(job)
 }
 
 // Names are printed in reports, so one mustn't be able to control the terminal.
