@@ -75,4 +75,4 @@ They start from a scenario and options that have been read, and end at the figur
 ### What's only tested
 - Reading scenarios and options, the exit codes, and all that's printed. That includes which figure goes in which cell, the percentages and the charts.
 
-src/model.tests is a slow model of both schedulers, which shares no logic with them. On small generated scenarios, tests compare it with every step of a run (confidential work, cleanup and padding too), every figure, all that `observe` prints, and the table and the tasks' chart rows that `compare` prints. The report's sentences, and the charts' other rows, have fixed examples. test/large.sh runs the built program at large sizes.
+src/model.tests is a slow model of both schedulers, which shares no logic with them. On small generated scenarios, tests compare it with every step of a run (confidential work, cleanup and padding too), every figure, all that `observe` prints, and the sentences, charts and table that `compare` prints. The charts' rulers, and how the report is lined up, have fixed examples. test/large.sh runs the built program at large sizes.

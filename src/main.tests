@@ -3,6 +3,7 @@ import server/scenarios { CommandResult, run_command, start_command }
 import ./drawn { Activity, Drawn }
 import ./model
 import ./processor { Step }
+import ./samples { letter }
 
 const office: Str = """
   switch 2
@@ -270,8 +271,9 @@ test "compare prints the model's figure in each cell of its table" (drawn: Drawn
   })
 }
 
-// The two rows of each task in a chart of the ticks from `from` to just before `end`.
-fn model_task_rows(drawn: Drawn, policy: Policy, from: Int, end: Int) -> Text {
+// The two rows of each task, and then of the kernel, for the ticks from `from` to just before
+// `end`.
+fn model_chart_rows(drawn: Drawn, policy: Policy, from: Int, end: Int) -> Text {
   var rows = "\n"
   for id, task in drawn.machine().tasks {
     own = model.own_step(drawn.machine(), id)
@@ -285,17 +287,85 @@ fn model_task_rows(drawn: Drawn, policy: Policy, from: Int, end: Int) -> Text {
     }
   }
 
+  rows.add("(the kernel) ")
+  for activity in Activity.all {
+    rows.add("{activity.name} ")
+    for step in model_steps(drawn, policy, activity)[from..end] {
+      rows.push_char(if step is :cleanup | :padding { letter(step) } else { '.' })
+    }
+
+    rows.add("\n")
+  }
+
   rows
 }
 
-test "compare draws each task in the ticks that it ran in" (drawn: Drawn, start: u8, more: u8)
+test "compare draws each step in the tick that it was taken in" (drawn: Drawn, start: u8, more: u8)
     with scenarios {
   (from, width) = (Int(start) % drawn.ticks, 1 + Int(more))
   end = min(from + width, drawn.ticks)
   with_tool(() => {
     report = output_of("compare - first second --from {from} --width {width}", drawn)
     sections = report.split_text("\n\n").list()
-    expect squeezed(sections[1]).contains(model_task_rows(drawn, :unprotected, from, end))
-    expect squeezed(sections[3]).contains(model_task_rows(drawn, :protected, from, end))
+    expect "{squeezed(sections[1])}\n".contains(model_chart_rows(drawn, :unprotected, from, end))
+    expect "{squeezed(sections[3])}\n".contains(model_chart_rows(drawn, :protected, from, end))
+  })
+}
+
+// The ticks that are marked as noticed, in a chart that starts at `from`.
+fn noticed_in(chart: Str, from: Int) -> List<Size> {
+  row = chart.lines().first_where(line => line.starts_with("(noticed at)")) else return []
+  margin = chart.size - chart.trim_start().size  // The ruler starts above the first tick.
+  var ticks = List<Size>()
+  for column, byte in row.bytes[margin..] {
+    if byte == '^' { ticks.push(from + column) }
+  }
+
+  ticks
+}
+
+test "compare marks exactly the ticks in which the runs look different" (drawn: Drawn, start: u8)
+    with scenarios {
+  from = Int(start) % drawn.ticks
+  noticed = model.noticed_ticks(
+    model_steps(drawn, :unprotected, :first),
+    model_steps(drawn, :unprotected, :second),
+  )
+
+  with_tool(() => {
+    sections = output_of("compare - first second --from {from}", drawn).split_text("\n\n").list()
+    expect noticed_in(sections[1], from) == noticed.filter(tick => tick >= from)
+    expect noticed_in(sections[3], from) == []
+  })
+}
+
+fn model_verdict(drawn: Drawn, policy: Policy) -> Text {
+  (first, second) = (model_steps(drawn, policy, :first), model_steps(drawn, policy, :second))
+  ticks = drawn.ticks.with_noun("tick", "ticks")
+  noticed = model.noticed_ticks(first, second)
+  tick = noticed.first()
+    else return "ordinary tasks see the same schedule and clock readings for {ticks}."
+
+  "ordinary tasks see a difference in {noticed.size} of {ticks}.\nThe first is at tick {tick}, "
+    + "when {who_reads(first[tick])} runs in first and {who_reads(second[tick])} runs in second."
+}
+
+fn who_reads(step: Step) -> Text {
+  if step is :ordinary(id) { "t{id}" } else { "no ordinary task" }
+}
+
+fn model_cost(drawn: Drawn, activity: Activity) -> Text {
+  padded = model_steps(drawn, :protected, activity).count(step => step == :padding)
+  tenths = (2000 * padded + drawn.ticks) / (2 * drawn.ticks)
+  "{padded.with_noun("idle tick", "idle ticks")} ({tenths / 10}.{tenths % 10}%) in {activity.name}"
+}
+
+test "compare's sentences give the model's differences and costs" (drawn: Drawn) with scenarios {
+  with_tool(() => {
+    sections = output_of("compare - first second", drawn).split_text("\n\n").list()
+    expect sections[0] == "Without protection, {model_verdict(drawn, :unprotected)}"
+    expect sections[2] == "With protection, {model_verdict(drawn, :protected)}"
+    expect sections[6]
+      == "Privacy costs {model_cost(drawn, :first)}, and {model_cost(drawn, :second)}.\n"
   })
 }
