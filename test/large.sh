@@ -19,6 +19,11 @@ END
 expect_text 'With protection, ordinary tasks see the same schedule and clock readings for 20,000,000'
 expect_text 'costs 10,000,000 idle ticks (50.0%) in quiet, and 2,000,000 idle ticks (10.0%) in vote.'
 
+# No claim reaches the printing of a stretch, so check each line of a long listing.
+awk 'BEGIN { for (t = 0; t < 5000000; t += 10) printf "payroll %d-%d\n", t + 5, t + 6 }' > expected
+"$PROGRAM" observe small vote --ticks 5000000 > out
+cmp expected out
+
 awk 'BEGIN {
   print "switch 3"
   for (i = 0; i < 2000; i++) {
