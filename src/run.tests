@@ -43,6 +43,19 @@ test "with a long switch, every step is the model's, whenever the work arrives" 
   expect steps_of(machine, :protected, jobs, 150) == model.steps_of(machine, :protected, jobs, 150)
 }
 
+// NOTES.md asks the owner whether this should stay.
+test "a lower confidential task's late work can cost a higher one every second period" {
+  tasks = [confidential(1, 10), ordinary(8, 20), confidential(3, 20)]
+  machine = Machine { tasks, longest_switch: 3 }
+  jobs = [
+    Job { task: 0, at: 0, work: 1, interval: 10 },
+    Job { task: 2, at: 17, work: 2, interval: 20 },
+  ]
+
+  expect steps_of(machine, :unprotected, jobs, 1000).count(step => step == :confidential(0)) == 100
+  expect steps_of(machine, :protected, jobs, 1000).count(step => step == :confidential(0)) == 51
+}
+
 // So no time is set aside that confidential tasks could never use.
 test "on any machine, there's an activity that protection costs nothing" (drawn: Drawn) {
   machine = drawn.machine()
