@@ -29,7 +29,7 @@ A table shows where each run's time went, and how long each task waited. `--tick
     tmp/hush observe examples/office.txt routine --ticks 60
     tmp/hush observe examples/office.txt strike-vote --ticks 60
 
-The exit code is 0 after a report, 2 for a wrong option or scenario, and 3 if output was lost. With four tasks, `compare` gets through about ten million ticks a second. Each tick takes time in proportion to the number of tasks, and a longer run needs no more memory.
+The exit code is 0 after a report, 2 for a wrong option or scenario, and 3 if the report couldn't all be written. With four tasks, `compare` gets through about ten million ticks a second. Each tick takes time for each task, and for each job that arrives in it. A longer run needs no more memory, but a wider chart does: about 80 bytes a tick with four tasks.
 
 ## Scenarios
 A scenario is a file like [examples/office.txt](examples/office.txt), or `-` for standard input. Times are whole ticks, up to 2^56, and `#` starts a comment.
@@ -70,7 +70,7 @@ These hold for every machine, every private activity and every tick of the runs 
 - Unless the output fails, the stretches that it finds cover exactly the ticks that each ordinary task ran in. They come in order, and none is split or repeated.
 
 ### Where the proofs stop
-They start from a scenario and options that have been read, and end at the figures and stretches that are handed over for printing. They're about simulated ticks, and say nothing about the timing of real hardware. They don't rule out a panic: indexes and overflow are checked at run time where they aren't proved. They take Stet's standard library, such as its heap, as correct.
+They start from a scenario and options that have been read, and end at the figures and stretches that are ready for printing. Handing a stretch over is only tested. They're about simulated ticks, and say nothing about the timing of real hardware. They don't rule out a panic: indexes and overflow are checked at run time where they aren't proved. They take Stet's standard library, such as its heap, as correct.
 
 ### What's only tested
 - Reading scenarios and options, the exit codes, and all that's printed. That includes which figure goes in which cell, the percentages and the charts.
