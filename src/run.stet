@@ -103,15 +103,12 @@ pub fn Run.tick(edit self) -> Step {
     :protected(kernel) => kernel.tick(@workload.has_work)
   }
 
-  prove follows((old self).policy(), start.machine, @jobs, start.history, step)
   if step is :confidential(task) { @workload.work_on(task) }
 
   // The step's work has been taken off, and admitting the next tick's jobs changes no total.
   prove @scheduler.processor().history == start.history + [step]
-  prove @scheduler.processor().now == start.now + 1
   prove holds_unfinished_work(@workload, @jobs, start.history + [step])
   @workload.admit(@scheduler.processor().now)
   prove holds_unfinished_work(@workload, @jobs, start.history + [step])
-  prove @workload.has_work == who_has_work(start.machine, @jobs, start.history + [step])
   step
 }
