@@ -2,7 +2,7 @@
 
 ## Open questions about the spec
 - **May a lower confidential task cost a higher one its budget?** Here it may, with protection. Lower work that arrives just before a higher task's turn leaves cleanup, and the higher task then has no time to run before the next ordinary tick. That can happen again and again: in src/run.tests, the top task gets 51 of its 100 ticks, and falls ever further behind. The alternatives are to hold the lower work back, or to set the longest switch aside before ordinary tasks whenever late work could need it. The first pads ticks that no ordinary task could have noticed, and the second delays ordinary tasks more.
-- **What's "the idle time that this privacy costs"?** Here it's the ticks in which the processor idles though a task is ready. The alternative is how much more it idles than without protection, which is 0 unless work is lost or left over. In 960 ticks of the sample's holiday, the first is 256, and the second is 0.
+- **What's "the idle time that this privacy costs"?** Here it's the ticks in which the processor idles though a task is ready. The alternative is how much more it idles than without protection, which is 0 whenever the same work and cleanup get done. In 960 ticks of the sample's holiday, the first is 256, and the second is 0.
 - **Is the switch part of a confidential task's budget?** Here it isn't. It's the kernel's time, and the scenario's `switch` line limits it. A budget counts only the ticks in which the task itself runs.
 - **May ordinary tasks know the declarations?** Here they may. Each task's priority, period and budget are public, and so is the longest switch. The secret is when the confidential tasks have work, and how much.
 - **What does "could otherwise have noticed" cover?** Here it means that there's some confidential activity which an ordinary task could have told from this one. So a tick is padded even if the other run of a pair happens not to use it either.
