@@ -43,7 +43,7 @@ test "with a long switch, every step is the model's, whenever the work arrives" 
   expect steps_of(machine, :protected, jobs, 150) == model.steps_of(machine, :protected, jobs, 150)
 }
 
-// NOTES.md asks the owner whether this should stay.
+// The owner has settled that this stays.
 test "a lower confidential task's late work can cost a higher one every second period" {
   tasks = [confidential(1, 10), ordinary(8, 20), confidential(3, 20)]
   machine = Machine { tasks, longest_switch: 3 }
