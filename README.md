@@ -41,6 +41,7 @@ A scenario is a file like [examples/office.txt](examples/office.txt), or `-` for
 | `confidential NAME budget 6 period 30` | A task that runs when it has jobs, for no more than its budget in each period. |
 | `activity NAME` | Starts a private activity, which is the jobs below it. |
 | `job TASK at 0 work 5 every 30` | Work for a confidential task. Without `every`, it arrives once. |
+| `job TASK at 0 work 5 every 30 within 15` | The same, but each arrival is due 15 ticks later. Without `within`, a repeating job is due when it next arrives, and a single job is never due. It changes no schedule. |
 
 Tasks are listed from the highest priority to the lowest, and their first periods all start at tick 0.
 

@@ -11,7 +11,7 @@ type Work = Int where 1 <= it <= 6
 type Interval = Int where 1 <= it <= 20
 type RunLength = Int where 1 <= it <= 48
 
-data DrawnJob { at: Start, work: Work, interval: Interval? }
+data DrawnJob { at: Start, work: Work, interval: Interval?, within: Interval? }
 type DrawnJobs = List<DrawnJob> where it.size <= 2
 
 data DrawnTask { kind: Kind, budget: Budget, spare: Spare, first: DrawnJobs, second: DrawnJobs }
@@ -35,7 +35,13 @@ pub fn Drawn.jobs(self, activity: Activity) -> List<Job> {
     if task.kind == :ordinary { continue }
     own_jobs = if activity == :first { task.first } else { task.second }
     for job in own_jobs {
-      jobs.push(Job { task: id, at: job.at, work: job.work, interval: job.interval })
+      jobs.push(Job {
+        task: id,
+        at: job.at,
+        work: job.work,
+        interval: job.interval,
+        within: job.within,
+      })
     }
   }
 
@@ -54,6 +60,7 @@ pub fn Drawn.file(self) -> Text {
     for job in @jobs(activity) {
       file.add("job t{job.task} at {job.at} work {job.work}")
       if job.interval is some(interval) { file.add(" every {interval}") }
+      if job.within is some(limit) { file.add(" within {limit}") }
       file.add("\n")
     }
   }

@@ -40,6 +40,22 @@ test "observe shows the leak when the protection is off" with scenarios {
   })
 }
 
+test "a deadline changes nothing that observe or compare prints" with scenarios {
+  plain = """
+    switch 1
+    confidential ballots budget 2 period 6
+    ordinary payroll budget 2 period 6
+    activity vote
+      job ballots at 1 work 1 every 6
+    """
+  with_tool(() => {
+    expect run_command("observe - vote --ticks 12 --unprotected", input: "{plain} within 2")
+      == CommandResult { stdout: "payroll 0-0\npayroll 3-3\npayroll 6-6\npayroll 9-9\n" }
+    expect run_command("compare - vote vote", input: "{plain} within 2")
+      == run_command("compare - vote vote", input: plain)
+  })
+}
+
 test "compare reports the leak, and what it costs to close it" with scenarios {
   expected = """
     Without protection, ordinary tasks see a difference in 6 of 12 ticks.

@@ -4,7 +4,7 @@
 //     confidential ballots budget 5 period 20
 //     ordinary payroll budget 6 period 20
 //     activity vote
-//       job ballots at 0 work 4 every 20
+//       job ballots at 0 work 4 every 20 within 15
 import ./machine { Kind, Length, Machine, Task, TaskId, Ticks }
 import ./workload { Job }
 
@@ -15,9 +15,10 @@ pub table Problem    | message: Str {
   bad_switch         | "expected `switch TICKS`"
   bad_task           | "expected a name, and then `budget TICKS period TICKS`"
   bad_activity       | "expected `activity NAME`"
-  bad_job            | "expected `job TASK at TICK work TICKS`, which may end with `every TICKS`"
+  bad_job            | "expected `job TASK at TICK work TICKS`, which may end with `every TICKS`, `within TICKS` or both, in that order"
   bad_number         | "expected a whole number from 0 to 2^56"
   zero               | "a budget, a period, a job's work and its interval can't be 0"
+  zero_deadline      | "a job can't be due within 0 ticks"
   bad_name           | "a name can't have control characters"
   budget_over_period | "the budget is longer than the period"
   second_switch      | "there's already a switch line"
@@ -99,9 +100,11 @@ fn Draft.add_activity(edit self, words: [Str]) {
 
 fn Draft.add_job(edit self, words: [Str]) {
   [name, "at", at, "work", work, ..] = words else fail Problem.bad_job
-  interval: Length? = match words[5..] {
-    [] => none
-    ["every", ticks] => parse_length(ticks)
+  (interval, within): (Length?, Length?) = match words[5..] {
+    [] => (none, none)
+    ["every", ticks] => (parse_length(ticks), none)
+    ["within", limit] => (none, parse_deadline(limit))
+    ["every", ticks, "within", limit] => (parse_length(ticks), parse_deadline(limit))
     else => fail Problem.bad_job
   }
 
@@ -109,7 +112,7 @@ fn Draft.add_job(edit self, words: [Str]) {
   task = @task_ids.get(name) else fail Problem.unknown_task
   if @tasks[task].kind == :ordinary { fail Problem.ordinary_job }
 
-  job = Job { task, at: parse_ticks(at), work: parse_length(work), interval }
+  job = Job { task, at: parse_ticks(at), work: parse_length(work), interval, within }
   @activities.value_at(@activities.size - 1).push(job)
 }
 
@@ -124,3 +127,7 @@ fn parse_ticks(word: Str) -> Ticks {
 }
 
 fn parse_length(word: Str) -> Length { Length.of(parse_ticks(word)) else fail Problem.zero }
+
+fn parse_deadline(word: Str) -> Length {
+  Length.of(parse_ticks(word)) else fail Problem.zero_deadline
+}

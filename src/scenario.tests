@@ -57,6 +57,24 @@ test "each mistake is refused, with its line number" {
   expect parse("") fails :no_switch
 }
 
+test "a job may end with a deadline, after any interval" {
+  lines = "activity due\njob wählen at 1 work 2 within 3\njob wählen at 4 work 5 every 6 within 7"
+  expect parse("{sample}\n{lines}").activities["due"] == [
+    Job { task: 1, at: 1, work: 2, within: 3 },
+    Job { task: 1, at: 4, work: 5, interval: 6, within: 7 },
+  ]
+}
+
+test "a deadline is from 1 to 2^56, and comes last" {
+  job = each("job wählen at 1 work 1", "job wählen at 1 work 1 every 2")
+  expect problem_with("{job} within {each(1, 1 << 56)}") is none
+  expect problem_with("{job} within 0") == :zero_deadline
+  expect problem_with("{job} within {(1 << 56) + 1}") == :bad_number
+  expect problem_with("{job} within") == :bad_job
+  expect problem_with("{job} within 1 every 2") == :bad_job
+  expect problem_with("{job} within 1 within 2") == :bad_job
+}
+
 test "numbers go up to 2^56" {
   expect problem_with("job wählen at {1 << 56} work {1 << 56}") is none
   expect problem_with("job wählen at {(1 << 56) + 1} work 1") == :bad_number

@@ -2,8 +2,14 @@
 import ./machine { Length, TaskId, Ticks }
 
 // `work` ticks of work arrive for a task at tick `at`, and again after each `interval` if it has
-// one.
-pub data Job { task: TaskId, at: Ticks, work: Length, interval: Length? = none }
+// one. `within` sets a deadline for each arrival, which no scheduler looks at.
+pub data Job {
+  task: TaskId,
+  at: Ticks,
+  work: Length,
+  interval: Length? = none,
+  within: Length? = none,
+}
 
 data Arrival { due: Int, job: Job }
 
