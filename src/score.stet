@@ -1,0 +1,49 @@
+// Counts the jobs that were done, and the deadlines that were missed.
+import ./machine { TaskId, Ticks }
+
+// What became of one job, in a run of `ticks` ticks.
+pub data Outcome { task: TaskId, ticks: Ticks, arrived: Ticks, due: Int?, done: Ticks? }
+
+pub data Miss { due: Int, task: TaskId, arrived: Ticks }
+
+fn Miss.is_before(self, other: Miss) -> Bool {
+  (@due, @task, @arrived) < (other.due, other.task, other.arrived)
+}
+
+fn Outcome.miss(self) -> Miss? {
+  due = try @due
+  if due > @ticks or (@done is some(done) and done <= due) { return none }
+  Miss { due, task: @task, arrived: @arrived }
+}
+
+pub type Score {
+  pub readonly jobs: Int = 0,
+  pub readonly done: Int = 0,
+  pub readonly missed: Int = 0,
+  pub readonly slowest: Int? = none,
+  pub readonly first_miss: Miss? = none,
+}
+
+pub fn Score.new() -> Score { Score {} }
+
+// The score of just one job.
+pub fn Score.of(outcome: Outcome) -> Score {
+  miss = outcome.miss()
+  Score {
+    jobs: 1,
+    done: Int(outcome.done is not none),
+    missed: Int(miss is not none),
+    slowest: outcome.done.map(done => done - outcome.arrived),
+    first_miss: miss,
+  }
+}
+
+pub fn Score.add(edit self, other: Score) {
+  @jobs += other.jobs
+  @done += other.done
+  @missed += other.missed
+  if other.slowest is some(took) { @slowest = max(took, @slowest else took) }
+  if other.first_miss is some(miss) and not (@first_miss is some(first) and first.is_before(miss)) {
+    @first_miss = miss
+  }
+}
