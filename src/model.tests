@@ -161,3 +161,59 @@ pub fn noticed_ticks(first: [Step], second: [Step]) -> List<Size> {
 
   noticed
 }
+
+// One job. `done` is the tick after its last tick of work.
+pub data Fate { task: TaskId, arrived: Int, due: Int?, left: Int, done: Int? = none }
+
+fn arrivals_at(machine: Machine, jobs: [Job], now: Int) -> List<Fate> {
+  var fates = List<Fate>()
+  for id, task in machine.tasks {
+    if task.kind == :ordinary and now % task.period == 0 {
+      fates.push(Fate { task: id, arrived: now, due: now + task.period, left: task.budget })
+    }
+  }
+
+  for job in jobs {
+    is_repeat = job.interval is some(interval) and now > job.at and (now - job.at) % interval == 0
+    if now != job.at and not is_repeat { continue }
+    var fate = Fate { task: job.task, arrived: now, due: none, left: job.work }
+    if job.interval is some(interval) { fate.due = now + interval }
+    if job.within is some(limit) { fate.due = now + limit }
+    fates.push(fate)
+  }
+
+  fates
+}
+
+// Every job that arrives during these steps, and what became of it.
+pub fn fates(machine: Machine, jobs: [Job], steps: [Step]) -> List<Fate> {
+  var all = List<Fate>()
+  for now, step in steps {
+    all.append(arrivals_at(machine, jobs, now))
+    found = match step {
+      :ordinary(id) => all.find_last_where(fate => fate.task == id)
+      :confidential(id) => all.find_where(fate => fate.task == id and fate.left > 0)
+      else => none
+    }
+
+    index = found else continue
+    all[index].left -= 1
+    if all[index].left == 0 { all[index].done = now + 1 }
+  }
+
+  all
+}
+
+pub fn Fate.is_missed(self, ticks: Int) -> Bool {
+  due = @due else return false
+  due <= ticks and (@done else ticks + 1) > due
+}
+
+pub fn slowest(fates: [Fate]) -> Int? {
+  fates.filter_map(fate => fate.done.map(done => done - fate.arrived)).max()
+}
+
+pub fn first_miss(fates: [Fate], ticks: Int) -> Fate? {
+  missed = fates.filter(fate => fate.is_missed(ticks))
+  missed.sorted_by(fate => (fate.due else 0, fate.task, fate.arrived)).first()
+}

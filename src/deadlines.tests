@@ -1,0 +1,38 @@
+import ./drawn { Drawn }
+import ./model
+import ./samples { confidential }
+
+test "each task's score is the model's" (drawn: Drawn) {
+  (machine, jobs, ticks) = (drawn.machine(), drawn.jobs(:first), drawn.ticks)
+  for policy in Policy.all {
+    fates = model.fates(machine, jobs, model.steps_of(machine, policy, jobs, ticks))
+    scores = measure(machine, policy, jobs, ticks)
+    expect scores.size == machine.tasks.size
+    for id, score in scores {
+      own = fates.filter(fate => fate.task == id)
+      expect score.jobs == own.size
+      expect score.done == own.count(fate => fate.done is not none)
+      expect score.missed == own.count(fate => fate.is_missed(ticks))
+      expect score.slowest == model.slowest(own)
+      expect score.first_miss?.arrived == model.first_miss(own, ticks)?.arrived
+    }
+  }
+}
+
+test "with protection, an ordinary task's score is the same for any two activities" (drawn: Drawn) {
+  first = measure(drawn.machine(), :protected, drawn.jobs(:first), drawn.ticks)
+  second = measure(drawn.machine(), :protected, drawn.jobs(:second), drawn.ticks)
+  for id, task in drawn.machine().tasks {
+    if task.kind == :ordinary { expect figures(first[id]) == figures(second[id]) }
+  }
+}
+
+fn figures(score: Score) -> (Int, Int, Int, Int?) {
+  (score.jobs, score.done, score.missed, score.slowest)
+}
+
+test "the largest jobs pile up, and each of them is missed" {
+  machine = Machine { tasks: [confidential(1, 1)], longest_switch: 0 }
+  jobs = [Job { task: 0, at: 0, work: 1 << 56, interval: 1 }]
+  expect figures(measure(machine, each(Policy.all), jobs, 1000)[0]) == (1000, 0, 1000, none)
+}
