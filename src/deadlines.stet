@@ -30,5 +30,7 @@ pub fn measure(machine: Machine, policy: Policy, jobs: [Job], ticks: Ticks) -> L
     if run.tick() is :ordinary(id) | :confidential(id) { ledgers[id].work(now) }
   }
 
-  ledgers.map(ledger => ledger.close())
+  var scores = List<Score>()
+  for ledger in take ledgers { scores.push(ledger.close()) }
+  scores
 }

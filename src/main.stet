@@ -3,12 +3,15 @@ import cli
 import io
 import system
 import ./chart { Excerpt, Names }
+import ./deadlines
 import ./machine { Length, Ticks }
 import ./pair
 import ./readings
 import ./report
 import ./run { Policy, Run }
 import ./scenario { Scenario }
+import ./score { Score }
+import ./scoreboard
 import ./workload { Job }
 
 // Simulates a fixed-priority scheduler that hides when confidential tasks are busy.
@@ -19,6 +22,8 @@ type Command =
   | compare(scenario: cli.FileOrDash, first: Text, second: Text, Compare)
   // Lists the clock readings that ordinary tasks get.
   | observe(scenario: cli.FileOrDash, activity: Text, Observe)
+  // Says whether deadlines are met, with and without protection.
+  | deadlines(scenario: cli.FileOrDash, activity: Text, Deadlines)
 
 data Compare {
   ticks: Length = 1000,  // how long to simulate
@@ -29,6 +34,10 @@ data Compare {
 data Observe {
   ticks: Length = 1000,  // how long to simulate
   unprotected: Bool,     // turn the protection off
+}
+
+data Deadlines {
+  ticks: Length = 1000,  // how long to simulate
 }
 
 Options is cli.Cli { command as "COMMAND" }
@@ -99,21 +108,34 @@ fn observe(loaded: Scenario, activity: Str, options: Observe) {
   })
 }
 
-fn execute(command: Command) {
+// Returns whether every deadline is met with protection.
+fn check_deadlines(loaded: Scenario, activity: Str, options: Deadlines) -> Bool {
+  jobs = jobs_of(loaded, activity)
+  unprotected = deadlines.measure(loaded.machine, :unprotected, jobs, options.ticks)
+  protected = deadlines.measure(loaded.machine, :protected, jobs, options.ticks)
+  io.with_stdout(add => add(scoreboard.render(unprotected, protected, loaded.task_names)))
+  Score.total(protected).missed == 0
+}
+
+// Returns the exit code.
+fn execute(command: Command) -> u8 {
   match command {
     :compare(file, first, second, options) => compare(load(file), first, second, options)
     :observe(file, activity, options) => observe(load(file), activity, options)
+    :deadlines(file, activity, options) => {
+      if not check_deadlines(load(file), activity, options) { return 1 }
+    }
   }
+
+  0
 }
 
 fn main() -> u8 {
   options = cli.read<Options>("hush") catch e { return cli.report(e) }
   execute(options.command) catch e {
-    return match e {
+    match e {
       BadInput(bad) => io.report(2, "hush: {system.unquoted_line(bad.message)}")
       io.Error(reason) => io.report(3, "hush: the output is incomplete: {reason}")
     }
   }
-
-  0
 }

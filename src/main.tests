@@ -176,6 +176,149 @@ test "an activity can't be told from itself" with scenarios {
   })
 }
 
+test "deadlines gives each task two rows, and exits with 0 if all are met" with scenarios {
+  plan = """
+    switch 2
+    ordinary mail budget 2 period 15
+    confidential ballots budget 6 period 30
+    ordinary payroll budget 8 period 30
+    confidential minutes budget 5 period 60
+    activity strike-vote
+      job ballots at 0 work 5 every 30
+      job minutes at 40 work 5 every 60 within 15
+    """
+  expected = """
+    task     run          jobs  done  missed  slowest
+    mail     unprotected     4     4       0        2
+    mail     protected       4     4       0        2
+    ballots  unprotected     2     2       0        7
+    ballots  protected       2     2       0        7
+    payroll  unprotected     2     2       0       19
+    payroll  protected       2     2       0       20
+    minutes  unprotected     1     1       0       14
+    minutes  protected       1     1       0       15
+
+    Without protection, no deadline is missed.
+    With protection, no deadline is missed.
+
+    """
+  with_tool(() => {
+    expect run_command("deadlines - strike-vote --ticks 60", input: plan)
+      == CommandResult { stdout: expected }
+  })
+}
+
+test "deadlines shows lower work costing a higher task its budget" with scenarios {
+  plan = """
+    switch 3
+    confidential ballots budget 1 period 10
+    ordinary payroll budget 8 period 20
+    confidential minutes budget 3 period 20
+    activity vote
+      job ballots at 0 work 1 every 10
+      job minutes at 17 work 2 every 20
+    """
+  expected = """
+    task     run          jobs  done  missed  slowest
+    ballots  unprotected   100   100       0        1
+    ballots  protected     100    51      98      491
+    payroll  unprotected    50    50       0       13
+    payroll  protected      50    50       0       10
+    minutes  unprotected    50    50       0        2
+    minutes  protected      50    50       0        2
+
+    Without protection, no deadline is missed.
+    With protection, 98 deadlines are missed. First: ballots, arrived 20, due 30.
+
+    """
+  with_tool(() => {
+    expect run_command("deadlines - vote", input: plan)
+      == CommandResult { exit_code: 1, stdout: expected }
+  })
+}
+
+test "an ordinary task misses each period in which it doesn't get its budget" with scenarios {
+  plan = """
+    switch 1
+    confidential ballots budget 3 period 6
+    ordinary payroll budget 3 period 6
+    activity holiday
+    """
+  expected = """
+    task     run          jobs  done  missed  slowest
+    ballots  unprotected     0     0       0        -
+    ballots  protected       0     0       0        -
+    payroll  unprotected     3     2       0        3
+    payroll  protected       3     0       2        -
+
+    Without protection, no deadline is missed.
+    With protection, 2 deadlines are missed. First: payroll, arrived 0, due 6.
+
+    """
+  with_tool(() => {
+    expect run_command("deadlines - holiday --ticks 14", input: plan)
+      == CommandResult { exit_code: 1, stdout: expected }
+  })
+}
+
+test "jobs are worked on in order of arrival, whenever they're due" with scenarios {
+  plan = """
+    switch 0
+    confidential ballots budget 2 period 5
+    ordinary payroll budget 1 period 5
+    confidential minutes budget 1 period 50
+    activity vote
+      job ballots at 1 work 1 within 9
+      job ballots at 0 work 3
+      job ballots at 1 work 1 within 6
+      job ballots at 8 work 2 within 3
+      job ballots at 10 work 1 within 2
+      job ballots at 11 work 1 within 1
+    """
+  expected = """
+    task     run          jobs  done  missed  slowest
+    ballots  unprotected     5     3       2       10
+    ballots  protected       5     3       2       10
+    payroll  unprotected     3     2       0        3
+    payroll  protected       3     2       0        3
+    minutes  unprotected     0     0       0        -
+    minutes  protected       0     0       0        -
+
+    Without protection, 2 deadlines are missed. First: ballots, arrived 1, due 7.
+    With protection, 2 deadlines are missed. First: ballots, arrived 1, due 7.
+
+    """
+  with_tool(() => {
+    expect run_command("deadlines - vote --ticks 11", input: plan)
+      == CommandResult { exit_code: 1, stdout: expected }
+  })
+}
+
+test "a miss without protection doesn't change the exit code" with scenarios {
+  plan = """
+    switch 2
+    confidential ballots budget 1 period 6
+    ordinary mail budget 2 period 4
+    activity vote
+      job ballots at 3 work 2
+    """
+  expected = """
+    task     run          jobs  done  missed  slowest
+    ballots  unprotected     1     1       0        4
+    ballots  protected       1     0       0        -
+    mail     unprotected     3     2       1        2
+    mail     protected       3     3       0        4
+
+    Without protection, 1 deadline is missed. First: mail, arrived 4, due 8.
+    With protection, no deadline is missed.
+
+    """
+  with_tool(() => {
+    expect run_command("deadlines - vote --ticks 12", input: plan)
+      == CommandResult { stdout: expected }
+  })
+}
+
 test "wrong input is explained, and exits with 2" with scenarios {
   with_tool(() => {
     expect run_command("observe missing vote") == refusal(`"missing": no such file or folder`)
@@ -188,12 +331,17 @@ test "wrong input is explained, and exits with 2" with scenarios {
     expect run_command("observe - vote", input: "activity vote")
       == refusal("-: there's no switch line, such as `switch 2`")
     expect run_command("observe office vote --ticks 0").exit_code == 2
+    expect run_command("deadlines office party")
+      == refusal("the scenario has no activity named party")
+    expect run_command("deadlines - vote", input: "{office} within 0")
+      == refusal("-: line 7: a job can't be due within 0 ticks")
+    expect run_command("deadlines office vote --ticks 0").exit_code == 2
   })
 }
 
 test "a reader that goes away ends the tool with 141" with scenarios {
   with_tool(() => {
-    process = start_command("observe office vote")
+    process = start_command(each("observe office vote", "deadlines office vote"))
     process.close_output()
     expect process.wait_for_exit(1m) == 141
   })

@@ -47,3 +47,9 @@ pub fn Score.add(edit self, other: Score) {
     @first_miss = miss
   }
 }
+
+pub fn Score.total(scores: [Score]) -> Score {
+  var total = Score()
+  for score in scores { total.add(score) }
+  total
+}

@@ -40,6 +40,10 @@ expect_text out 'Without protection, ordinary tasks see a difference in 469 of 1
 expect_text out 'With protection, ordinary tasks see the same schedule and clock readings'
 expect_text out 'Privacy costs 272 idle ticks (27.2%) in holiday, and 34 idle ticks (3.4%) in strike-vote.'
 
+sed 's/work 2/work 2 within 1/' office > late
+expect_exit 1 "$PROGRAM" deadlines late vote
+expect_text out 'With protection, 1 deadline is missed. First: ballots, arrived 0, due 1.'
+
 printf 'switch \377' > damaged
 expect_exit 2 "$PROGRAM" observe damaged vote
 expect_text err "damaged: the file isn't UTF-8"
@@ -48,7 +52,7 @@ expect_exit 2 "$PROGRAM" observe missing vote
 expect_text err 'no such file or folder'
 
 if [ -w /dev/full ]; then
-  for command in 'observe office vote' 'compare office quiet vote'; do
+  for command in 'observe office vote' 'compare office quiet vote' 'deadlines late vote'; do
     expect_exit 3 sh -c '"$PROGRAM" $0 > /dev/full' "$command"
     expect_text err 'the output is incomplete'
   done

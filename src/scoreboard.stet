@@ -1,0 +1,34 @@
+// Puts the scores of an activity's jobs into a table and two sentences.
+import unicode
+import ./run { Policy }
+import ./score { Score }
+
+fn row(name: Str, policy: Policy, score: Score) -> List<Text> {
+  [
+    name,
+    policy.name,
+    score.jobs.with_commas(),
+    score.done.with_commas(),
+    score.missed.with_commas(),
+    score.slowest?.with_commas() else "-",
+  ]
+}
+
+fn verdict(total: Score, names: [Text]) -> Text {
+  first = total.first_miss else return "no deadline is missed."
+  "{total.missed.with_noun("deadline is", "deadlines are")} missed. "
+    + "First: {names[first.task]}, arrived {first.arrived}, due {first.due}."
+}
+
+// There's a name and a score of each kind for every task.
+pub fn render(unprotected: [Score], protected: [Score], names: [Text]) -> Text {
+  var rows: List<List<Text>> = [["task", "run", "jobs", "done", "missed", "slowest"]]
+  for task, name in names {
+    rows.push(row(name, :unprotected, unprotected[task]))
+    rows.push(row(name, :protected, protected[task]))
+  }
+
+  unicode.format_table(rows, [:left, :left, :right, :right, :right, :right])
+    + "\nWithout protection, {verdict(Score.total(unprotected), names)}\n"
+    + "With protection, {verdict(Score.total(protected), names)}\n"
+}
