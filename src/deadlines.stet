@@ -18,11 +18,23 @@ fn lines_by_task(machine: Machine, jobs: [Job]) -> List<List<Job>> {
   lines
 }
 
-// Returns a score for each task.
-pub fn measure(machine: Machine, policy: Policy, jobs: [Job], ticks: Ticks) -> List<Score> {
+// The same jobs, each arriving `shift` ticks later. One that's pushed past the end of the longest
+// run is left out.
+fn shifted(jobs: [Job], shift: Ticks) -> List<Job> {
+  jobs.filter_map(job => Ticks.of(job.at + shift).map(at => Job { ..job, at }))
+}
+
+// Makes one run of jobs that have been shifted, and returns a score for each task.
+fn score_run(
+  machine: Machine,
+  policy: Policy,
+  jobs: [Job],
+  ticks: Ticks,
+  shift: Ticks,
+) -> List<Score> {
   lines = lines_by_task(machine, jobs)
   var ledgers = List.filled_by(machine.tasks.size, task => {
-    Ledger(Subject { task, kind: machine.tasks[task].kind, ticks }, lines[task])
+    Ledger(Subject { task, kind: machine.tasks[task].kind, ticks, shift }, lines[task])
   })
 
   var run = Run(machine, policy, jobs)
@@ -33,4 +45,21 @@ pub fn measure(machine: Machine, policy: Policy, jobs: [Job], ticks: Ticks) -> L
   var scores = List<Score>()
   for ledger in take ledgers { scores.push(ledger.close()) }
   scores
+}
+
+// Makes a fresh run for each shift below `shifts`, and returns each task's score over all of them.
+pub fn measure(
+  machine: Machine,
+  policy: Policy,
+  jobs: [Job],
+  ticks: Ticks,
+  shifts: Ticks,
+) -> List<Score> {
+  var totals = List.filled(machine.tasks.size, Score())
+  for shift in 0..shifts {
+    scores = score_run(machine, policy, shifted(jobs, shift), ticks, shift)
+    for task, score in scores { totals[task].add(score) }
+  }
+
+  totals
 }

@@ -4,8 +4,8 @@ import ./queue { Arrival, Queue }
 import ./score { Outcome, Score }
 import ./workload { Job }
 
-// The task that a ledger follows, in a run of `ticks` ticks.
-pub data Subject { task: TaskId, kind: Kind, ticks: Ticks }
+// The task that a ledger follows, and the length and shift of its run.
+pub data Subject { task: TaskId, kind: Kind, ticks: Ticks, shift: Ticks }
 
 pub type Ledger {
   subject: Subject,
@@ -43,8 +43,8 @@ pub fn Ledger.close(take self) -> Score {
 
 // Moves the first job from the queue to the score.
 fn Ledger.settle(edit self, job: Arrival, done: Ticks?) {
-  Subject { task, ticks, .. } = @subject
-  @score.add(Score.of(Outcome { task, ticks, arrived: job.at, due: job.due, done }))
+  Subject { task, ticks, shift, .. } = @subject
+  @score.add(Score.of(Outcome { task, ticks, shift, arrived: job.at, due: job.due, done }))
   @queue.remove_first()
   @worked = 0
 }

@@ -1,7 +1,7 @@
 import ./score { Miss }
 
 fn score_after(kind: Kind, lines: [Job], ran: [Ticks]) -> Score {
-  var ledger = Ledger(Subject { task: 0, kind, ticks: 20 }, lines)
+  var ledger = Ledger(Subject { task: 0, kind, ticks: 20, shift: 0 }, lines)
   for tick in ran { ledger.work(tick) }
   ledger.close()
 }
@@ -22,5 +22,6 @@ test "an ordinary task drops each period that's over, with the work that went in
 
 test "the first miss can be a job that's far back in the queue" {
   lines = [Job { task: 0, at: 0, work: 9, within: 9 }, Job { task: 0, at: 1, work: 1, within: 2 }]
-  expect score_after(:confidential, lines, [0]).first_miss == Miss { due: 3, task: 0, arrived: 1 }
+  expect score_after(:confidential, lines, [0]).first_miss
+    == Miss { shift: 0, due: 3, task: 0, arrived: 1 }
 }

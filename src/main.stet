@@ -38,6 +38,7 @@ data Observe {
 
 data Deadlines {
   ticks: Length = 1000,  // how long to simulate
+  shifts: Length = 1,    // how many runs to make, each with the jobs a tick later
 }
 
 Options is cli.Cli { command as "COMMAND" }
@@ -111,9 +112,10 @@ fn observe(loaded: Scenario, activity: Str, options: Observe) {
 // Returns whether every deadline is met with protection.
 fn check_deadlines(loaded: Scenario, activity: Str, options: Deadlines) -> Bool {
   jobs = jobs_of(loaded, activity)
-  unprotected = deadlines.measure(loaded.machine, :unprotected, jobs, options.ticks)
-  protected = deadlines.measure(loaded.machine, :protected, jobs, options.ticks)
-  io.with_stdout(add => add(scoreboard.render(unprotected, protected, loaded.task_names)))
+  unprotected = deadlines.measure(loaded.machine, :unprotected, jobs, options.ticks, options.shifts)
+  protected = deadlines.measure(loaded.machine, :protected, jobs, options.ticks, options.shifts)
+  text = scoreboard.render(unprotected, protected, loaded.task_names, options.shifts)
+  io.with_stdout(add => add(text))
   Score.total(protected).missed == 0
 }
 

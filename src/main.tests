@@ -1,7 +1,7 @@
 // These tests run the real main on a simulated machine.
 import server/scenarios { CommandResult, run_command, start_command }
 import ./drawn { Activity, Drawn }
-import ./model
+import ./model { Fate }
 import ./processor { Step }
 import ./samples { letter }
 
@@ -319,6 +319,53 @@ test "a miss without protection doesn't change the exit code" with scenarios {
   })
 }
 
+test "--shifts adds up runs in which the jobs come later and later" with scenarios {
+  plan = """
+    switch 1
+    confidential ballots budget 2 period 6
+    ordinary payroll budget 2 period 6
+    activity vote
+      job ballots at 0 work 2 every 6 within 4
+    """
+  expected = """
+    task     run          jobs  done  missed  slowest
+    ballots  unprotected     8     8       0        2
+    ballots  protected       8     6       4        5
+    payroll  unprotected     8     8       0        5
+    payroll  protected       8     8       0        5
+
+    Without protection, no deadline is missed.
+    With protection, 4 deadlines are missed. First: ballots, arrived 1, due 5, shift 1.
+
+    """
+  with_tool(() => {
+    expect run_command("deadlines - vote --ticks 12 --shifts 4", input: plan)
+      == CommandResult { exit_code: 1, stdout: expected }
+  })
+}
+
+test "counts and the slowest job have commas, and the first miss doesn't" with scenarios {
+  plan = """
+    switch 0
+    confidential ballots budget 1 period 2
+    activity vote
+      job ballots at 1000 work 1 every 1
+    """
+  expected = """
+    task     run           jobs   done  missed  slowest
+    ballots  unprotected  5,999  3,000   5,996    1,500
+    ballots  protected    5,999  3,000   5,996    1,500
+
+    Without protection, 5,996 deadlines are missed. First: ballots, arrived 1001, due 1002, shift 0.
+    With protection, 5,996 deadlines are missed. First: ballots, arrived 1001, due 1002, shift 0.
+
+    """
+  with_tool(() => {
+    expect run_command("deadlines - vote --ticks 4000 --shifts 2", input: plan)
+      == CommandResult { exit_code: 1, stdout: expected }
+  })
+}
+
 test "wrong input is explained, and exits with 2" with scenarios {
   with_tool(() => {
     expect run_command("observe missing vote") == refusal(`"missing": no such file or folder`)
@@ -336,6 +383,8 @@ test "wrong input is explained, and exits with 2" with scenarios {
     expect run_command("deadlines - vote", input: "{office} within 0")
       == refusal("-: line 7: a job can't be due within 0 ticks")
     expect run_command("deadlines office vote --ticks 0").exit_code == 2
+    expect run_command("deadlines office vote --shifts 0").exit_code == 2
+    expect run_command("deadlines office vote --shifts {(1 << 56) + 1}").exit_code == 2
   })
 }
 
@@ -531,5 +580,54 @@ test "compare's sentences give the model's differences and costs" (drawn: Drawn)
     expect sections[2] == "With protection, {model_verdict(drawn, :protected)}"
     expect sections[6]
       == "Privacy costs {model_cost(drawn, :first)}, and {model_cost(drawn, :second)}.\n"
+  })
+}
+
+type Shifts = Int where 1 <= it <= 4
+
+// The jobs of each shift's run.
+fn model_runs(drawn: Drawn, policy: Policy, shifts: Shifts) -> List<List<Fate>> {
+  List.filled_by(shifts, shift => {
+    jobs = drawn.jobs(:first).map(job => Job { ..job, at: job.at + shift })
+    model.fates(drawn.machine(), jobs, model.steps_of(drawn.machine(), policy, jobs, drawn.ticks))
+  })
+}
+
+fn model_figures(runs: [List<Fate>], id: Int, ticks: Int) -> Text {
+  own = runs.flat_map(fates => fates.filter(fate => fate.task == id))
+  slowest = if model.slowest(own) is some(took) { "{took}" } else { "-" }
+  "{own.size} {own.count(fate => fate.done is not none)} "
+    + "{own.count(fate => fate.is_missed(ticks))} {slowest}"
+}
+
+fn model_misses(runs: [List<Fate>], ticks: Int) -> Text {
+  missed = runs.sum(fates => fates.count(fate => fate.is_missed(ticks)))
+  count = if missed == 1 { "1 deadline is" } else { "{missed.with_commas()} deadlines are" }
+  for shift, fates in runs {
+    Fate { task, arrived, due: some(due), .. } = model.first_miss(fates, ticks) else continue
+    ending = if runs.size == 1 { "." } else { ", shift {shift}." }
+    return "{count} missed. First: t{task}, arrived {arrived}, due {due}{ending}"
+  }
+
+  "no deadline is missed."
+}
+
+test "deadlines prints the model's table and sentences" (drawn: Drawn, shifts: Shifts)
+    with scenarios {
+  (open, hidden) = (model_runs(drawn, :unprotected, shifts), model_runs(drawn, :protected, shifts))
+  var expected = "task run jobs done missed slowest\n"
+  for id in 0..drawn.machine().tasks.size {
+    expected.add("t{id} unprotected {model_figures(open, id, drawn.ticks)}\n")
+    expected.add("t{id} protected {model_figures(hidden, id, drawn.ticks)}\n")
+  }
+
+  expected.add("\nWithout protection, {model_misses(open, drawn.ticks)}")
+  expected.add("\nWith protection, {model_misses(hidden, drawn.ticks)}")
+  is_late = hidden.any(fates => fates.any(fate => fate.is_missed(drawn.ticks)))
+  with_tool(() => {
+    command = "deadlines - first --ticks {drawn.ticks} --shifts {shifts}"
+    ended = run_command(command, input: drawn.file())
+    expect squeezed(ended.stdout) == expected
+    expect ended.exit_code == Int(is_late) and ended.stderr == ""
   })
 }

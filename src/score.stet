@@ -1,19 +1,26 @@
 // Counts the jobs that were done, and the deadlines that were missed.
 import ./machine { TaskId, Ticks }
 
-// What became of one job, in a run of `ticks` ticks.
-pub data Outcome { task: TaskId, ticks: Ticks, arrived: Ticks, due: Int?, done: Ticks? }
+// What became of one job, in a run of `ticks` ticks whose confidential jobs came `shift` late.
+pub data Outcome {
+  task: TaskId,
+  ticks: Ticks,
+  shift: Ticks,
+  arrived: Ticks,
+  due: Int?,
+  done: Ticks?,
+}
 
-pub data Miss { due: Int, task: TaskId, arrived: Ticks }
+pub data Miss { shift: Ticks, due: Int, task: TaskId, arrived: Ticks }
 
 fn Miss.is_before(self, other: Miss) -> Bool {
-  (@due, @task, @arrived) < (other.due, other.task, other.arrived)
+  (@shift, @due, @task, @arrived) < (other.shift, other.due, other.task, other.arrived)
 }
 
 fn Outcome.miss(self) -> Miss? {
   due = try @due
   if due > @ticks or (@done is some(done) and done <= due) { return none }
-  Miss { due, task: @task, arrived: @arrived }
+  Miss { shift: @shift, due, task: @task, arrived: @arrived }
 }
 
 pub type Score {

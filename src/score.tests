@@ -5,7 +5,7 @@ fn score_of(outcomes: [Outcome]) -> Score {
 }
 
 fn job(arrived: Ticks, due: Int?, done: Ticks?, task: TaskId = 0) -> Outcome {
-  Outcome { task, ticks: 10, arrived, due, done }
+  Outcome { task, ticks: 10, shift: 0, arrived, due, done }
 }
 
 test "a job is missed if it's due by the end of the run, and wasn't done by then" {
@@ -23,14 +23,15 @@ test "a late job is done, and only a done job can be the slowest" {
   expect Score.of(job(0, due: 9, done: none)).slowest is none
 }
 
-test "the first miss is due earliest, then the higher task's, then the earlier arrival" {
+test "the first miss goes by shift, then due time, then priority, then arrival" {
   first = job(2, due: 5, done: none, task: 1)
   later = each(
+    Outcome { ..job(0, due: 1, done: none, task: 0), shift: 1 },
     job(0, due: 6, done: none, task: 0),
     job(0, due: 5, done: none, task: 2),
     job(3, due: 5, done: none, task: 1),
   )
 
   expect score_of(each([first, later], [later, first])).first_miss
-    == Miss { due: 5, task: 1, arrived: 2 }
+    == Miss { shift: 0, due: 5, task: 1, arrived: 2 }
 }

@@ -1,5 +1,6 @@
 // Puts the scores of an activity's jobs into a table and two sentences.
 import unicode
+import ./machine { Length }
 import ./run { Policy }
 import ./score { Score }
 
@@ -14,14 +15,15 @@ fn row(name: Str, policy: Policy, score: Score) -> List<Text> {
   ]
 }
 
-fn verdict(total: Score, names: [Text]) -> Text {
+fn verdict(total: Score, names: [Text], shifts: Length) -> Text {
   first = total.first_miss else return "no deadline is missed."
+  shift = if shifts > 1 { ", shift {first.shift}" } else { "" }
   "{total.missed.with_noun("deadline is", "deadlines are")} missed. "
-    + "First: {names[first.task]}, arrived {first.arrived}, due {first.due}."
+    + "First: {names[first.task]}, arrived {first.arrived}, due {first.due}{shift}."
 }
 
 // There's a name and a score of each kind for every task.
-pub fn render(unprotected: [Score], protected: [Score], names: [Text]) -> Text {
+pub fn render(unprotected: [Score], protected: [Score], names: [Text], shifts: Length) -> Text {
   var rows: List<List<Text>> = [["task", "run", "jobs", "done", "missed", "slowest"]]
   for task, name in names {
     rows.push(row(name, :unprotected, unprotected[task]))
@@ -29,6 +31,6 @@ pub fn render(unprotected: [Score], protected: [Score], names: [Text]) -> Text {
   }
 
   unicode.format_table(rows, [:left, :left, :right, :right, :right, :right])
-    + "\nWithout protection, {verdict(Score.total(unprotected), names)}\n"
-    + "With protection, {verdict(Score.total(protected), names)}\n"
+    + "\nWithout protection, {verdict(Score.total(unprotected), names, shifts)}\n"
+    + "With protection, {verdict(Score.total(protected), names, shifts)}\n"
 }
