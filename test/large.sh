@@ -57,6 +57,39 @@ END
 "$PROGRAM" compare extreme quiet flood --ticks 100000 --width $most > out
 expect_text 'costs 99,999 idle ticks (100.0%) in quiet, and 0 idle ticks (0.0%) in flood.'
 
+# A miss exits with 1. The table's spacing has its own tests.
+deadlines() {
+  expected_code=$1
+  shift
+  code=0
+  timeout 60 "$PROGRAM" deadlines "$@" > table || code=$?
+  [ $code = "$expected_code" ] || { echo "deadlines $*: exit code $code"; exit 1; }
+  tr -s ' ' < table > out
+}
+
+deadlines 1 extreme flood --ticks 20000000
+expect_text 'ballots protected 20,000,000 0 20,000,000 -'
+expect_text 'With protection, 20,000,000 deadlines are missed. First: ballots, arrived 0, due 1.'
+
+deadlines 0 small vote --ticks 10 --shifts 1000000
+expect_text 'payroll protected 1,000,000 1,000,000 0 7'
+
+# The even tasks are the ordinary ones. In busy, some others get more work than they have budget for.
+deadlines 0 crowd quiet --ticks 50000 --shifts 2
+grep '^t[0-9]*[02468] protected' out > expected
+deadlines 1 crowd busy --ticks 50000 --shifts 2
+grep '^t[0-9]*[02468] protected' out | cmp expected -
+
+# Finishing a job mustn't take time for each job line. These are written from last to first.
+awk 'BEGIN {
+  print "switch 0\nconfidential ballots budget 1 period 2\nactivity many"
+  for (i = 399999; i >= 0; i--) print "job ballots at", i, "work 1 within 1000"
+}' > many
+
+deadlines 1 many many --ticks 600000
+expect_text 'ballots protected 400,000 300,000 399,000 300,000'
+expect_text 'With protection, 399,000 deadlines are missed. First: ballots, arrived 1000, due 2000.'
+
 # Reading this takes well under a second, unless a line costs more for the lines above it. Each
 # part of a line is very long once, and then each kind of line comes many times.
 awk 'BEGIN {
