@@ -15,13 +15,13 @@ pub type Ledger {
 }
 
 pub fn Ledger.new(subject: Subject, lines: [Job]) -> Ledger {
-  Ledger { subject, queue: Queue(lines), worked: 0, score: Score() }
+  Ledger { subject, queue: Queue(lines, subject.ticks), worked: 0, score: Score() }
 }
 
 // Records that the task ran in this tick.
 pub fn Ledger.work(edit self, now: Ticks) {
   loop {
-    job = @queue.first_before(now + 1) else panic("a task ran without a job")
+    job = @queue.first() else panic("a task ran without a job")
 
     // An ordinary task drops what's overdue, but a confidential one carries on with it.
     if @subject.kind == :ordinary and job.due is some(due) and due <= now {
@@ -37,12 +37,14 @@ pub fn Ledger.work(edit self, now: Ticks) {
 
 // Scores the jobs that are unfinished at the end of the run, and returns the score of all.
 pub fn Ledger.close(take self) -> Score {
-  while @queue.first_before(@subject.ticks) is some(job) { @settle(job, done: none) }
+  while @queue.first() is some(job) { @settle(job, done: none) }
   @score
 }
 
 // Moves the first job from the queue to the score.
 fn Ledger.settle(edit self, job: Arrival, done: Ticks?) {
+  proved require not @queue.waiting().is_empty()
+
   Subject { task, ticks, shift, .. } = @subject
   @score.add(Score.of(Outcome { task, ticks, shift, arrived: job.at, due: job.due, done }))
   @queue.remove_first()

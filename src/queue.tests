@@ -1,6 +1,6 @@
 fn drained(lines: [Job], end: Ticks) -> List<Arrival> {
-  var queue = Queue(lines), jobs = List<Arrival>()
-  while queue.first_before(end) is some(job) {
+  var queue = Queue(lines, end), jobs = List<Arrival>()
+  while queue.first() is some(job) {
     jobs.push(job)
     queue.remove_first()
   }
