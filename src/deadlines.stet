@@ -1,14 +1,54 @@
 // Runs an activity, and scores each task's jobs against their deadlines.
-import ./ledger { Ledger, Subject }
-import ./machine { Machine, Ticks }
+part proofs/deadlines
+
+import ./ledger { Ledger, Subject, are_periods, has_open_period, is_due, outcomes_of, ticks_for }
+import ./machine { Kind, Machine, Task, TaskId, Ticks }
+import ./processor { Step, runs, used_this_period }
+import ./queue { Arrival, arrivals_at, arrivals_before, arrives }
 import ./run { Policy, Run }
-import ./score { Score }
+import ./score { Outcome, Score }
 import ./workload { Job }
+
+// What became of each of a task's jobs in this run.
+spec fn outcomes_in(run: Run, shift: Ticks, id: TaskId) -> [Outcome] {
+  processor = run.processor()
+  task = processor.machine.tasks.get(id) else return []
+  outcomes_of(
+    Subject { task: id, kind: task.kind, ticks: processor.now, shift },
+    arrivals_before(lines_of(task, id, run.jobs), processor.now),
+    ticks_run(processor.history, id, task.kind),
+  )
+}
+
+spec fn lines_of(task: Task, id: TaskId, jobs: [Job]) -> [Job] {
+  match task.kind {
+    :confidential => jobs.filter(job => job.task == id)
+    :ordinary => [Job { task: id, at: 0, work: task.budget, interval: task.period }]
+  }
+}
+
+// The ticks in which a task ran.
+spec fn ticks_run(history: [Step], id: Int, kind: Kind) -> [Ticks] {
+  require history.size <= 1 << 56
+
+  last = history.last() else return []
+  before = ticks_run(history[..history.size - 1], id, kind)
+  if runs(last, id, kind) { before + [history.size - 1] } else { before }
+}
 
 // Each task's job lines. An ordinary task has one, which brings its budget in every period.
 fn lines_by_task(machine: Machine, jobs: [Job]) -> List<List<Job>> {
+  claim result.size == machine.tasks.size
+  claim every id, task in machine.tasks { result[id] == lines_of(task, id, jobs) }
+
   var lines = List.filled(machine.tasks.size, List<Job>())
-  for job in jobs { lines[job.task].push(job) }
+  for index, job in jobs {
+    invariant lines.size == machine.tasks.size
+    invariant every id, own in lines { own == jobs[..index].filter(earlier => earlier.task == id) }
+
+    lines[job.task].push(job)
+  }
+
   for id, task in machine.tasks {
     if task.kind == :ordinary {
       lines[id] = [Job { task: id, at: 0, work: task.budget, interval: task.period }]
@@ -24,27 +64,71 @@ fn shifted(jobs: [Job], shift: Ticks) -> List<Job> {
   jobs.filter_map(job => Ticks.of(job.at + shift).map(at => Job { ..job, at }))
 }
 
-// Makes one run of jobs that have been shifted, and returns a score for each task.
-fn score_run(
-  machine: Machine,
-  policy: Policy,
-  jobs: [Job],
-  ticks: Ticks,
-  shift: Ticks,
-) -> List<Score> {
-  lines = lines_by_task(machine, jobs)
-  var ledgers = List.filled_by(machine.tasks.size, task => {
-    Ledger(Subject { task, kind: machine.tasks[task].kind, ticks, shift }, lines[task])
-  })
+// The ledger has all of this task's jobs, and has been told of each tick that it has run in.
+spec fn follows(ledger: Ledger, run: Run, id: TaskId, ticks: Ticks, shift: Ticks) -> Bool {
+  processor = run.processor()
+  task = processor.machine.tasks.get(id) else return false
+  ledger.subject == Subject { task: id, kind: task.kind, ticks, shift }
+    and ledger.jobs() == arrivals_before(lines_of(task, id, run.jobs), ticks)
+    and ledger.ran == ticks_run(processor.history, id, task.kind)
+    and ledger.is_exact(processor.now)
+}
 
-  var run = Run(machine, policy, jobs)
+// Simulates a new run of jobs that have been shifted, and returns a score for each task.
+fn score_run(edit run: Run, jobs: [Job], ticks: Ticks, shift: Ticks) -> List<Score> {
+  proved require run.jobs == jobs and run.processor().now == 0
+  spec machine = (old run).processor().machine
+  claim run.simulates(machine, (old run).policy(), jobs) and run.processor().now == ticks
+  claim result.size == machine.tasks.size
+  claim every id, score in result { score.outcomes == outcomes_in(run, shift, id) }
+
+  var ledgers = open_ledgers(run, jobs, ticks, shift)
   for now in 0..ticks {
-    if run.tick() is :ordinary(id) | :confidential(id) { ledgers[id].work(now) }
+    invariant run.simulates(machine, (old run).policy(), jobs) and run.processor().now == now
+    invariant ledgers.size == machine.tasks.size
+    invariant every id, ledger in ledgers { follows(ledger, run, id, ticks, shift) }
+
+    spec before = run.processor().history
+    step = run.tick()
+    prove every id, task in machine.tasks {
+      ticks_run(before + [step], id, task.kind)
+        == ticks_run(before, id, task.kind) + if runs(step, id, task.kind) { [now] } else { [] }
+    }
+
+    if step is :ordinary(id) | :confidential(id) {
+      proof budget_left_is_open_period(machine.tasks[id], id, jobs, before, ticks)
+      ledgers[id].work(now)
+    }
   }
 
   var scores = List<Score>()
-  for ledger in take ledgers { scores.push(ledger.close()) }
+  for id, ledger in take ledgers {
+    invariant scores.size == id
+    invariant every done, score in scores { score.outcomes == outcomes_in(run, shift, done) }
+
+    scores.push(ledger.close())
+  }
+
   scores
+}
+
+fn open_ledgers(run: Run, jobs: [Job], ticks: Ticks, shift: Ticks) -> List<Ledger> {
+  proved require run.jobs == jobs and run.processor().now == 0
+  claim result.size == run.processor().machine.tasks.size
+  claim every id, ledger in result { follows(ledger, run, id, ticks, shift) }
+
+  machine = run.processor().machine
+  lines = lines_by_task(machine, jobs)
+  var ledgers = List<Ledger>()
+  for id, task in machine.tasks {
+    invariant ledgers.size == id
+    invariant every done, ledger in ledgers { follows(ledger, run, done, ticks, shift) }
+
+    proof jobs_are_periods(task, id, jobs, ticks)
+    ledgers.push(Ledger(Subject { task: id, kind: task.kind, ticks, shift }, lines[id]))
+  }
+
+  ledgers
 }
 
 // Makes a fresh run for each shift below `shifts`, and returns each task's score over all of them.
@@ -57,8 +141,9 @@ pub fn measure(
 ) -> List<Score> {
   var totals = List.filled(machine.tasks.size, Score())
   for shift in 0..shifts {
-    scores = score_run(machine, policy, shifted(jobs, shift), ticks, shift)
-    for task, score in scores { totals[task].add(score) }
+    later = shifted(jobs, shift)
+    var run = Run(machine, policy, later)
+    for task, score in score_run(edit run, later, ticks, shift) { totals[task].add(score) }
   }
 
   totals

@@ -45,8 +45,8 @@ data Next { at: Int, line: Size }
 data Place { at: Ticks, line: Size }
 
 pub type Queue {
-  lines: List<Job>,
-  end: Ticks,
+  pub readonly lines: List<Job>,
+  pub readonly end: Ticks,
   heap: Heap<Next>,
   front: ProofOnly<Place>,  // The jobs before this place have been removed.
 }

@@ -2,14 +2,7 @@
 import ./machine { TaskId, Ticks }
 
 // What became of one job, in a run of `ticks` ticks whose confidential jobs came `shift` late.
-pub data Outcome {
-  task: TaskId,
-  ticks: Ticks,
-  shift: Ticks,
-  arrived: Ticks,
-  due: Int?,
-  done: Ticks?,
-}
+pub data Outcome { task: TaskId, ticks: Ticks, shift: Ticks, arrived: Ticks, due: Int?, done: Int? }
 
 pub data Miss { shift: Ticks, due: Int, task: TaskId, arrived: Ticks }
 

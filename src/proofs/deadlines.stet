@@ -1,0 +1,70 @@
+part of deadlines
+
+proof fn repeats_by_interval(line: Job, from: Int, tick: Int) {
+  decreases max(tick - from, 0)
+  claim if line.interval is some(interval) {
+    arrives(line, from, tick) == (tick >= from and (tick - from) % interval == 0)
+  }
+
+  if tick > from and line.interval is some(interval) {
+    repeats_by_interval(line, from + interval, tick)
+  }
+}
+
+// An ordinary task has one job for each period that has begun.
+proof fn jobs_are_periods(task: Task, id: TaskId, jobs: [Job], end: Ticks) {
+  spec lines = lines_of(task, id, jobs)
+  spec periods = arrivals_before(lines, end)
+  claim if task.kind == :ordinary { periods.size == (end + task.period - 1) / task.period }
+  claim if task.kind == :ordinary {
+    every index, job in periods {
+      job.at == index * task.period and job.work == task.budget and job.due == job.at + task.period
+    }
+  }
+
+  claim if task.kind == :ordinary { are_periods(periods) }
+
+  if end > 0 and task.kind == :ordinary {
+    jobs_are_periods(task, id, jobs, end - 1)
+    repeats_by_interval(lines[0], 0, end - 1)
+    prove arrivals_at(lines, end - 1).size == Int((end - 1) % task.period == 0)
+  }
+}
+
+// An ordinary task that has budget left hasn't finished the job of its current period.
+proof fn budget_left_is_open_period(
+  task: Task,
+  id: TaskId,
+  jobs: [Job],
+  history: [Step],
+  end: Ticks,
+) {
+  require history.size < end
+
+  spec periods = arrivals_before(lines_of(task, id, jobs), end)
+  spec ran = ticks_run(history, id, task.kind)
+  claim if task.kind == :ordinary and used_this_period(history, id, task) < task.budget {
+    has_open_period(periods, ran, history.size)
+  }
+
+  if task.kind == :ordinary {
+    jobs_are_periods(task, id, jobs, end)
+    spec index = history.size / task.period
+    prove index < periods.size
+    prove periods[index].at == history.size - history.size % task.period
+    ticks_in_period(history, id, periods, index)
+    prove ticks_for(:ordinary, periods, index, ran).size == used_this_period(history, id, task)
+  }
+}
+
+proof fn ticks_in_period(history: [Step], id: Int, periods: [Arrival], index: Int) {
+  require history.size <= 1 << 56,
+    0 <= index < periods.size,
+    not is_due(periods[index], history.size)
+  claim ticks_for(:ordinary, periods, index, ticks_run(history, id, :ordinary)).size
+    == history[min(periods[index].at, history.size)..].count(step => runs(step, id, :ordinary))
+
+  if history.size > 0 {
+    ticks_in_period(history[..history.size - 1], id, periods, index)
+  }
+}

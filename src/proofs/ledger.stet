@@ -1,0 +1,35 @@
+part of ledger
+
+// A new tick goes to the first job that can take it, and changes nothing for the jobs before that.
+proof fn tick_goes_to_first(
+  subject: Subject,
+  jobs: [Arrival],
+  ran: [Ticks],
+  first: Int,
+  worked: Int,
+  now: Ticks,
+) {
+  spec kind = subject.kind
+
+  require has_reached(kind, jobs, ran, first, worked, now), first < jobs.size
+  require kind == :confidential
+    or (are_periods(jobs) and has_open_period(jobs, ran, now) and not is_due(jobs[first], now))
+
+  claim every index in 0..first {
+    outcome_of(subject, jobs, index, ran + [now]) == outcome_of(subject, jobs, index, ran)
+  }
+
+  claim if worked + 1 == jobs[first].work {
+    outcome_of(subject, jobs, first, ran + [now]).done == now + 1
+      and has_reached(kind, jobs, ran + [now], first + 1, 0, now)
+  } else {
+    has_reached(kind, jobs, ran + [now], first, worked + 1, now)
+  }
+
+  prove every index in 0..jobs.size {
+    ticks_for(kind, jobs, index, ran).is_prefix_of(ticks_for(kind, jobs, index, ran + [now]))
+  }
+
+  prove ticks_for(kind, jobs, first, ran + [now]) == ticks_for(kind, jobs, first, ran) + [now]
+  prove every index in first + 1..jobs.size { ticks_for(kind, jobs, index, ran + [now]).size == 0 }
+}
