@@ -9,6 +9,41 @@ import ./run { Policy, Run }
 import ./score { Outcome, Score }
 import ./workload { Job }
 
+// Each task's score, over one run for each shift.
+pub data Results { scores: List<Score>, runs: ProofOnly<List<Run>> }
+
+// The runs are of this machine and these jobs, and each score counts its task's jobs in all of
+// them.
+pub spec fn Results.is_of(
+  self,
+  machine: Machine,
+  policy: Policy,
+  jobs: [Job],
+  ticks: Int,
+  shifts: Ticks,
+) -> Bool {
+  @runs.size == shifts
+    and @scores.size == machine.tasks.size
+    and (every shift, run in @runs {
+      run.simulates(machine, policy, later_by(jobs, shift)) and run.processor().now == ticks
+    })
+    and every id, score in @scores { score.outcomes == outcomes_over(@runs, id) }
+}
+
+spec fn later_by(jobs: [Job], shift: Ticks) -> [Job] {
+  last = jobs.last() else return []
+  before = later_by(jobs[..jobs.size - 1], shift)
+  if last.at + shift > 1 << 56 { before } else { before + [Job { ..last, at: last.at + shift }] }
+}
+
+// A run's position in the list is its shift.
+spec fn outcomes_over(shifts: [Run], id: TaskId) -> [Outcome] {
+  require shifts.size <= 1 << 56
+
+  last = shifts.last() else return []
+  outcomes_over(shifts[..shifts.size - 1], id) + outcomes_in(last, shifts.size - 1, id)
+}
+
 // What became of each of a task's jobs in this run.
 spec fn outcomes_in(run: Run, shift: Ticks, id: TaskId) -> [Outcome] {
   processor = run.processor()
@@ -61,6 +96,8 @@ fn lines_by_task(machine: Machine, jobs: [Job]) -> List<List<Job>> {
 // The same jobs, each arriving `shift` ticks later. One that's pushed past the end of the longest
 // run is left out.
 fn shifted(jobs: [Job], shift: Ticks) -> List<Job> {
+  claim result == later_by(jobs, shift)
+
   jobs.filter_map(job => Ticks.of(job.at + shift).map(at => Job { ..job, at }))
 }
 
@@ -131,20 +168,34 @@ fn open_ledgers(run: Run, jobs: [Job], ticks: Ticks, shift: Ticks) -> List<Ledge
   ledgers
 }
 
-// Makes a fresh run for each shift below `shifts`, and returns each task's score over all of them.
+// Makes a fresh run for each shift below `shifts`, and adds up their scores.
 pub fn measure(
   machine: Machine,
   policy: Policy,
   jobs: [Job],
   ticks: Ticks,
   shifts: Ticks,
-) -> List<Score> {
-  var totals = List.filled(machine.tasks.size, Score())
+) -> Results {
+  claim result.is_of(machine, policy, jobs, ticks, shifts)
+
+  var results = Results { scores: List.filled(machine.tasks.size, Score()), runs: proof_only([]) }
   for shift in 0..shifts {
+    invariant results.is_of(machine, policy, jobs, ticks, shift)
+
     later = shifted(jobs, shift)
     var run = Run(machine, policy, later)
-    for task, score in score_run(edit run, later, ticks, shift) { totals[task].add(score) }
+    add_each(edit results.scores, score_run(edit run, later, ticks, shift))
+    results.runs = proof_only(results.runs + [run])
   }
 
-  totals
+  results
+}
+
+fn add_each(edit totals: [Score], scores: [Score]) {
+  require totals.size == scores.size
+  claim every id, total in totals {
+    total.outcomes == (old totals)[id].outcomes + scores[id].outcomes
+  }
+
+  for id, score in scores { totals[id].add(score) }
 }

@@ -10,7 +10,7 @@ import ./readings
 import ./report
 import ./run { Policy, Run }
 import ./scenario { Scenario }
-import ./score { Score }
+import ./score { Score, was_missed }
 import ./scoreboard
 import ./workload { Job }
 
@@ -111,12 +111,28 @@ fn observe(loaded: Scenario, activity: Str, options: Observe) {
 
 // Returns whether every deadline is met with protection.
 fn check_deadlines(loaded: Scenario, activity: Str, options: Deadlines) -> Bool {
+  // The report is of the scenario's machine and the activity that was named, under each policy.
+  claim before scoreboard.render(open, hidden, names, shifts) {
+    names == loaded.task_names
+      and shifts == options.shifts
+      and loaded.activities.get(activity) is some(named)
+      and open.is_of(loaded.machine, :unprotected, named, options.ticks, shifts)
+      and hidden.is_of(loaded.machine, :protected, named, options.ticks, shifts)
+  }
+
+  // It never gives the all-clear if a job missed its deadline with protection, nor a false alarm.
+  claim if succeeds {
+    any scoreboard.render(_, hidden, _, _) returned _ {
+      result == every score in hidden.scores { not score.outcomes.any(was_missed) }
+    }
+  }
+
   jobs = jobs_of(loaded, activity)
   unprotected = deadlines.measure(loaded.machine, :unprotected, jobs, options.ticks, options.shifts)
   protected = deadlines.measure(loaded.machine, :protected, jobs, options.ticks, options.shifts)
   text = scoreboard.render(unprotected, protected, loaded.task_names, options.shifts)
   io.with_stdout(add => add(text))
-  Score.total(protected).missed == 0
+  Score.total(protected.scores).missed == 0
 }
 
 // Returns the exit code.

@@ -1,5 +1,6 @@
 // Puts the scores of an activity's jobs into a table and two sentences.
 import unicode
+import ./deadlines { Results }
 import ./machine { Length }
 import ./run { Policy }
 import ./score { Score }
@@ -22,15 +23,14 @@ fn verdict(total: Score, names: [Text], shifts: Length) -> Text {
     + "First: {names[first.task]}, arrived {first.arrived}, due {first.due}{shift}."
 }
 
-// There's a name and a score of each kind for every task.
-pub fn render(unprotected: [Score], protected: [Score], names: [Text], shifts: Length) -> Text {
+pub fn render(unprotected: Results, protected: Results, names: [Text], shifts: Length) -> Text {
   var rows: List<List<Text>> = [["task", "run", "jobs", "done", "missed", "slowest"]]
   for task, name in names {
-    rows.push(row(name, :unprotected, unprotected[task]))
-    rows.push(row(name, :protected, protected[task]))
+    rows.push(row(name, :unprotected, unprotected.scores[task]))
+    rows.push(row(name, :protected, protected.scores[task]))
   }
 
   unicode.format_table(rows, [:left, :left, :right, :right, :right, :right])
-    + "\nWithout protection, {verdict(Score.total(unprotected), names, shifts)}\n"
-    + "With protection, {verdict(Score.total(protected), names, shifts)}\n"
+    + "\nWithout protection, {verdict(Score.total(unprotected.scores), names, shifts)}\n"
+    + "With protection, {verdict(Score.total(protected.scores), names, shifts)}\n"
 }
