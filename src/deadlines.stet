@@ -199,3 +199,29 @@ fn add_each(edit totals: [Score], scores: [Score]) {
 
   for id, score in scores { totals[id].add(score) }
 }
+
+// **Secrecy.** With protection, an ordinary task's row is the same for any two activities.
+pub proof fn ordinary_row_keeps_secret(
+  machine: Machine,
+  ticks: Ticks,
+  shifts: Ticks,
+  first: [Job],
+  second: [Job],
+  a: Results,
+  b: Results,
+  id: TaskId,
+) {
+  require id < machine.tasks.size, machine.tasks[id].kind == :ordinary
+  require a.is_of(machine, :protected, first, ticks, shifts)
+  require b.is_of(machine, :protected, second, ticks, shifts)
+  claim a.scores[id].jobs == b.scores[id].jobs and a.scores[id].done == b.scores[id].done
+  claim a.scores[id].missed == b.scores[id].missed and a.scores[id].slowest == b.scores[id].slowest
+
+  prove every shift in 0..shifts {
+    outcomes_in(a.runs[shift], shift, id) == outcomes_in(b.runs[shift], shift, id)
+  } by {
+    protected_runs_agree(a.runs[shift], b.runs[shift], id)
+  }
+
+  totals_agree(a.runs, b.runs, id)
+}

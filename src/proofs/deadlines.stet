@@ -68,3 +68,32 @@ proof fn ticks_in_period(history: [Step], id: Int, periods: [Arrival], index: In
     ticks_in_period(history[..history.size - 1], id, periods, index)
   }
 }
+
+// An ordinary task runs in the same ticks of any two protected runs.
+proof fn protected_runs_agree(a: Run, b: Run, id: TaskId) {
+  require a.policy() == :protected, b.policy() == :protected
+  require a.processor().machine == b.processor().machine, a.processor().now == b.processor().now
+  claim ticks_run(a.processor().history, id, :ordinary)
+    == ticks_run(b.processor().history, id, :ordinary)
+
+  ordinary_ticks_agree(a.processor().history, b.processor().history, id)
+}
+
+proof fn ordinary_ticks_agree(a: [Step], b: [Step], id: TaskId) {
+  require a.size == b.size <= 1 << 56,
+    every tick, step in a { step.observer() == b[tick].observer() }
+  claim ticks_run(a, id, :ordinary) == ticks_run(b, id, :ordinary)
+
+  if a.size > 0 { ordinary_ticks_agree(a[..a.size - 1], b[..b.size - 1], id) }
+}
+
+proof fn totals_agree(a: [Run], b: [Run], id: TaskId) {
+  require a.size == b.size <= 1 << 56
+  require every shift in 0..a.size {
+    outcomes_in(a[shift], shift, id) == outcomes_in(b[shift], shift, id)
+  }
+
+  claim outcomes_over(a, id) == outcomes_over(b, id)
+
+  if a.size > 0 { totals_agree(a[..a.size - 1], b[..b.size - 1], id) }
+}
