@@ -1,13 +1,15 @@
 // Runs an activity, and scores each task's jobs against their deadlines.
 part proofs/deadlines
 
-import ./ledger { Ledger, Subject, are_periods, has_open_period, is_due, outcomes_of, ticks_for }
+import ./ledger {
+  Ledger, Subject, are_periods, has_open_period, is_due, outcomes_of, ticks_for, work_of,
+}
 import ./machine { Kind, Machine, Task, TaskId, Ticks }
 import ./processor { Step, runs, used_this_period }
 import ./queue { Arrival, arrivals_at, arrivals_before, arrives }
-import ./run { Policy, Run }
+import ./run { Policy, Run, work_done }
 import ./score { Outcome, Score }
-import ./workload { Job }
+import ./workload { Job, arrived_by, work_from }
 
 // Each task's score, over one run for each shift.
 pub data Results { scores: List<Score>, runs: ProofOnly<List<Run>> }
@@ -224,4 +226,24 @@ pub proof fn ordinary_row_keeps_secret(
   }
 
   totals_agree(a.runs, b.runs, id)
+}
+
+// **No false comfort.** A job never counts as done because of work from before it arrived, or from
+// after the run. The scheduler has its own account of arrivals, so this also ties the two together.
+pub proof fn done_jobs_had_the_time(run: Run, shift: Ticks, id: TaskId) {
+  require id < run.processor().machine.tasks.size
+  claim every outcome in outcomes_in(run, shift, id) {
+    if outcome.done is some(done) { outcome.arrived < done <= run.processor().now }
+  }
+
+  spec task = run.processor().machine.tasks[id]
+  spec history = run.processor().history
+  spec jobs = arrivals_before(lines_of(task, id, run.jobs), history.size)
+  spec ran = ticks_run(history, id, task.kind)
+  ticks_run_are_steps(history, id, task.kind)
+  prove every index in 0..jobs.size {
+    every tick in ticks_for(task.kind, jobs, index, ran) { jobs[index].at <= tick < history.size }
+  } by {
+    if task.kind == :confidential { work_waits_for_arrival(run, id, index) }
+  }
 }

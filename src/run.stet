@@ -49,7 +49,7 @@ pub spec fn who_has_work(machine: Machine, jobs: [Job], history: [Step]) -> [Boo
     .map(id => arrived_by(jobs, id, history.size) > work_done(history, id))
 }
 
-spec fn work_done(history: [Step], id: Int) -> Int {
+pub spec fn work_done(history: [Step], id: Int) -> Int {
   history.count(step => runs(step, id, :confidential))
 }
 

@@ -28,7 +28,7 @@ pub spec fn arrived_by(jobs: [Job], task: Int, tick: Int) -> Int {
 }
 
 // The same for one job, starting with its arrival at `due`.
-spec fn work_from(job: Job, due: Int, task: Int, tick: Int) -> Int {
+pub spec fn work_from(job: Job, due: Int, task: Int, tick: Int) -> Int {
   decreases max(tick + 1 - due, 0)
 
   if job.task != task or due > tick { return 0 }

@@ -97,3 +97,91 @@ proof fn totals_agree(a: [Run], b: [Run], id: TaskId) {
 
   if a.size > 0 { totals_agree(a[..a.size - 1], b[..b.size - 1], id) }
 }
+
+proof fn ticks_run_are_steps(history: [Step], id: Int, kind: Kind) {
+  require history.size <= 1 << 56
+  claim ticks_run(history, id, kind).size == history.count(step => runs(step, id, kind))
+  claim every count, tick in ticks_run(history, id, kind) {
+    tick < history.size
+      and runs(history[tick], id, kind)
+      and history[..tick].count(step => runs(step, id, kind)) == count
+  }
+
+  if history.size > 0 { ticks_run_are_steps(history[..history.size - 1], id, kind) }
+}
+
+proof fn one_line_brings(line: Job, from: Int, id: Int, tick: Int) {
+  decreases max(tick + 1 - from, 0)
+  claim work_from(line, from, id, tick) - work_from(line, from, id, tick - 1)
+    == if line.task == id and arrives(line, from, tick) { line.work } else { 0 }
+
+  if from <= tick and line.interval is some(interval) {
+    one_line_brings(line, from + interval, id, tick)
+  }
+}
+
+proof fn one_tick_brings(jobs: [Job], id: TaskId, tick: Ticks) {
+  claim work_of(arrivals_at(jobs.filter(job => job.task == id), tick))
+    == arrived_by(jobs, id, tick) - arrived_by(jobs, id, tick - 1)
+
+  if jobs.last() is some(last) {
+    one_tick_brings(jobs[..jobs.size - 1], id, tick)
+    one_line_brings(last, last.at, id, tick)
+  }
+}
+
+// The jobs in a queue bring exactly the work that the scheduler is given.
+proof fn arrivals_bring_all_work(jobs: [Job], id: TaskId, end: Ticks) {
+  claim work_of(arrivals_before(jobs.filter(job => job.task == id), end))
+    == arrived_by(jobs, id, end - 1)
+
+  if end > 0 {
+    arrivals_bring_all_work(jobs, id, end - 1)
+    one_tick_brings(jobs, id, end - 1)
+  }
+}
+
+proof fn arrivals_grow(lines: [Job], from: Ticks, to: Ticks) {
+  require from <= to
+  claim arrivals_before(lines, from).is_prefix_of(arrivals_before(lines, to))
+
+  if from < to { arrivals_grow(lines, from, to - 1) }
+}
+
+// If the jobs before this one don't cover the work that has arrived by a tick, it has arrived too.
+proof fn has_arrived(jobs: [Job], id: TaskId, end: Ticks, index: Int, tick: Ticks) {
+  spec lines = jobs.filter(job => job.task == id)
+  spec all = arrivals_before(lines, end)
+
+  require tick < end, 0 <= index < all.size, work_of(all[..index]) < arrived_by(jobs, id, tick)
+
+  claim all[index].at <= tick
+
+  arrivals_bring_all_work(jobs, id, tick + 1)
+  arrivals_grow(lines, tick + 1, end)
+  prove index < arrivals_before(lines, tick + 1).size
+}
+
+proof fn work_waits_for_arrival(run: Run, id: TaskId, index: Int) {
+  spec history = run.processor().history
+  spec jobs = arrivals_before(run.jobs.filter(job => job.task == id), history.size)
+  spec ran = ticks_run(history, id, :confidential)
+
+  require id < run.processor().machine.tasks.size, 0 <= index < jobs.size
+
+  claim every count in work_of(jobs[..index])..ran.size { jobs[index].at <= ran[count] }
+
+  ticks_run_are_steps(history, id, :confidential)
+  prove every count in work_of(jobs[..index])..ran.size { jobs[index].at <= ran[count] } by {
+    runs_only_with_work(run, id, ran[count])
+    has_arrived(run.jobs, id, history.size, index, ran[count])
+  }
+}
+
+proof fn runs_only_with_work(run: Run, id: TaskId, tick: Ticks) {
+  spec history = run.processor().history
+
+  require tick < history.size, history[tick] == :confidential(id)
+
+  claim work_done(history[..tick], id) < arrived_by(run.jobs, id, tick)
+}
