@@ -131,6 +131,7 @@ pub fn Ledger.work(edit self, now: Ticks) {
   proved require @subject.kind == :confidential or has_open_period(@jobs(), @ran, now)
   claim @subject == old @subject and @jobs() == (old self).jobs() and @ran == old @ran + [now]
   claim @is_exact(now)
+  claim never allocates  // So jobs that pile up need no more memory.
 
   loop {
     invariant @subject == old @subject and @jobs() == (old self).jobs() and @ran == old @ran
