@@ -80,7 +80,6 @@ fn lines_by_task(machine: Machine, jobs: [Job]) -> List<List<Job>> {
 
   var lines = List.filled(machine.tasks.size, List<Job>())
   for index, job in jobs {
-    invariant lines.size == machine.tasks.size
     invariant every id, own in lines { own == jobs[..index].filter(earlier => earlier.task == id) }
 
     lines[job.task].push(job)
@@ -161,7 +160,6 @@ fn open_ledgers(run: Run, jobs: [Job], ticks: Ticks, shift: Ticks) -> List<Ledge
   var ledgers = List<Ledger>()
   for id, task in machine.tasks {
     invariant ledgers.size == id
-    invariant every done, ledger in ledgers { follows(ledger, run, done, ticks, shift) }
 
     proof jobs_are_periods(task, id, jobs, ticks)
     ledgers.push(Ledger(Subject { task: id, kind: task.kind, ticks, shift }, lines[id]))

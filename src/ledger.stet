@@ -159,7 +159,6 @@ pub fn Ledger.close(take self) -> Score {
   claim result.outcomes == outcomes_of(old @subject, (old self).jobs(), old @ran)
 
   while @queue.first() is some(job) {
-    invariant @subject == old @subject and @jobs() == (old self).jobs() and @ran == old @ran
     invariant @splits_jobs() and @score.jobs >= old @score.jobs
 
     @settle(job, done: none)

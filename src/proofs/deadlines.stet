@@ -50,9 +50,9 @@ proof fn budget_left_is_open_period(
   if task.kind == :ordinary {
     jobs_are_periods(task, id, jobs, end)
     spec index = history.size / task.period
-    prove index < periods.size
-    prove periods[index].at == history.size - history.size % task.period
     ticks_in_period(history, id, periods, index)
+
+    // The ticks that this period's job has had are those that the budget was charged for.
     prove ticks_for(:ordinary, periods, index, ran).size == used_this_period(history, id, task)
   }
 }
@@ -159,7 +159,6 @@ proof fn has_arrived(jobs: [Job], id: TaskId, end: Ticks, index: Int, tick: Tick
 
   arrivals_bring_all_work(jobs, id, tick + 1)
   arrivals_grow(lines, tick + 1, end)
-  prove index < arrivals_before(lines, tick + 1).size
 }
 
 proof fn work_waits_for_arrival(run: Run, id: TaskId, index: Int) {

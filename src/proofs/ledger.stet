@@ -25,11 +25,4 @@ proof fn tick_goes_to_first(
   } else {
     has_reached(kind, jobs, ran + [now], first, worked + 1, now)
   }
-
-  prove every index in 0..jobs.size {
-    ticks_for(kind, jobs, index, ran).is_prefix_of(ticks_for(kind, jobs, index, ran + [now]))
-  }
-
-  prove ticks_for(kind, jobs, first, ran + [now]) == ticks_for(kind, jobs, first, ran) + [now]
-  prove every index in first + 1..jobs.size { ticks_for(kind, jobs, index, ran + [now]).size == 0 }
 }

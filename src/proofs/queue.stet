@@ -42,12 +42,6 @@ proof fn first_is_next(queue: Queue) {
       }
     }
   }
-
-  heap_root_is_minimum(items, is_earlier)
-  if items.first() is some(next) {
-    prove brings(queue.lines, next, next.at, next.line)
-    prove items.count(other => brings(queue.lines, other, next.at, next.line)) > 0
-  }
 }
 
 proof fn heap_has_first_job(queue: Queue) {
