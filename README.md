@@ -29,7 +29,26 @@ A table shows where each run's time went, and how long each task waited. `--tick
     tmp/hush observe examples/office.txt routine --ticks 60
     tmp/hush observe examples/office.txt strike-vote --ticks 60
 
-The exit code is 0 after a report, 2 for a wrong option or scenario, and 3 if the report couldn't all be written. With four tasks, `compare` gets through about ten million ticks a second. Each tick takes time for each task, and for each job that arrives in it. A longer run needs no more memory, but a wider chart does: about 80 bytes a tick with four tasks.
+`deadlines` says whether the machine still does its work in time. It runs one activity, without the protection and with it:
+
+    tmp/hush deadlines examples/falling-behind.txt vote
+
+    task     run          jobs  done  missed  slowest
+    ballots  unprotected   100   100       0        1
+    ballots  protected     100    51      98      491
+    payroll  unprotected    50    50       0       13
+    payroll  protected      50    50       0       10
+    minutes  unprotected    50    50       0        2
+    minutes  protected      50    50       0        2
+
+    Without protection, no deadline is missed.
+    With protection, 98 deadlines are missed. First: ballots, arrived 20, due 30.
+
+**Warning: with protection, lower confidential work can cost a higher task its budget.** That's what happens above. The minutes arrive just before the ballots' turn, and leave so much cleanup that the ballots have no time to run before payroll does. So the top task gets half of its time, and falls ever further behind. Run `deadlines` before you turn protection on.
+
+Each arrival of a job line is one job, and so is each period of an ordinary task. A job is missed if it's due by the end of the run, and wasn't done by its due time. `done` includes late jobs, and `slowest` is the longest that a done job took. A few ticks can decide a miss, so `--shifts S` adds up S runs, in which the confidential jobs arrive 0 to S − 1 ticks later than written.
+
+The exit code is 0 after a report, or 1 if `deadlines` finds a miss with protection. It's 2 for a wrong option or scenario, and 3 if the report couldn't all be written. With four tasks, `compare` gets through about ten million ticks a second. Each tick takes time for each task, and for each job that arrives in it. `deadlines` takes that time again for each shift. A longer run needs no more memory, and nor do more shifts or jobs that pile up, but a wider chart does: about 80 bytes a tick with four tasks. A report is built in memory, and each of its rows is padded to the longest name.
 
 ## Scenarios
 A scenario is a file like [examples/office.txt](examples/office.txt), or `-` for standard input. Times are whole ticks, up to 2^56, and `#` starts a comment.
@@ -70,10 +89,18 @@ These hold for every machine, every private activity and every tick of the runs 
 - It runs the scenario's machine and the activity that was named, for the ticks that were asked for, with protection unless that's turned off.
 - Unless the output fails, the stretches that it finds cover exactly the ticks that each ordinary task ran in. They come in order, and none is split or repeated.
 
+**`deadlines`** (src/queue.stet, src/ledger.stet, src/score.stet, src/deadlines.stet and src/main.stet)
+- It runs the scenario's machine and the activity that was named, with and without protection, for the ticks and shifts that were asked for. The runs are made by the same code as `compare`'s.
+- Each job that arrives in a run is counted once, with its due time and the tick at which it was done. It counts as missed exactly when it was. Each task's four figures are exact, and so is its first miss.
+- No job counts as done because of work from before it arrived.
+- With protection, an ordinary task's four figures are the same whatever the activity.
+- Its verdict, which chooses between exit codes 0 and 1, is that all deadlines are met exactly when no job was missed with protection.
+
 ### Where the proofs stop
 They start from a scenario and options that have been read, and end at the figures and stretches that are ready for printing. Handing a stretch over is only tested. They're about simulated ticks, and say nothing about the timing of real hardware. They don't rule out a panic: indexes and overflow are checked at run time where they aren't proved. They take Stet's standard library, such as its heap, as correct.
 
 ### What's only tested
 - Reading scenarios and options, the exit codes, and all that's printed. That includes which figure goes in which cell, the percentages and the charts.
+- That `within` changes no schedule.
 
-src/model.tests is a slow model of both schedulers, which shares no logic with them. On small generated scenarios, tests compare it with every step of a run (confidential work, cleanup and padding too), every figure, all that `observe` prints, and the sentences, charts and table that `compare` prints. The charts' rulers, and how the report is lined up, have fixed examples. test/large.sh runs the built program at large sizes.
+src/model.tests is a slow model of both schedulers, which shares no logic with them. On small generated scenarios, tests compare it with every step of a run (confidential work, cleanup and padding too), every figure, all that `observe` prints, the sentences, charts and table that `compare` prints, and the table, sentences and exit code of `deadlines`. The charts' rulers, and how the report is lined up, have fixed examples. test/large.sh runs the built program at large sizes.

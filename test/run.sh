@@ -33,12 +33,15 @@ for activity in quiet vote; do
   diff expected out
 done
 
-# The README's example.
+# The README's examples.
 example="$(dirname "$0")/../examples/office.txt"
 expect_exit 0 "$PROGRAM" compare "$example" holiday strike-vote
 expect_text out 'Without protection, ordinary tasks see a difference in 469 of 1,000 ticks.'
 expect_text out 'With protection, ordinary tasks see the same schedule and clock readings'
 expect_text out 'Privacy costs 272 idle ticks (27.2%) in holiday, and 34 idle ticks (3.4%) in strike-vote.'
+
+expect_exit 1 "$PROGRAM" deadlines "$(dirname "$0")/../examples/falling-behind.txt" vote
+expect_text out 'ballots  protected     100    51      98      491'
 
 sed 's/work 2/work 2 within 1/' office > late
 expect_exit 1 "$PROGRAM" deadlines late vote
