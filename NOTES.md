@@ -1,23 +1,26 @@
 # Notes
 
 ## Open questions about the spec
-None.
+- The ticket for an activity's `switch` says that a task that was waiting for cleanup starts sooner, with protection too. An ordinary task that did so could tell light work from heavy, against rules 1 and 8. So with protection, ordinary tasks keep the ticks that the scenario's `switch` gives them, and the time saved goes to confidential work, or is padded. Is that what the owner wants? Ordinary tasks can only gain if the scenario's `switch`, which is public, is lowered.
+- Rule 3 used to say that nothing is padded whenever the confidential tasks are all busy all the time. With a shorter switch, that can't hold along with rules 1 and 9: the cleanup is over early, the ordinary task mustn't start, and there may be no budget left to fill the gap. So an activity with a shorter switch counts as less than fully busy, and those ticks are reported as padding for a switch, which SPEC.md allows. Is that reading right?
 
 ## Rules that must always hold
 1. Ordinary tasks run in the same ticks, and so read the same clock, whatever the confidential tasks do.
 2. A confidential task never runs for more than its budget in one of its periods.
-3. The processor idles while an ordinary task waits only in a tick that busy confidential tasks would have taken. If they're all busy all the time, nothing is padded.
+3. The processor idles while an ordinary task waits only in a tick that busy confidential tasks would have taken. If they're all busy all the time, with the scenario's switch, nothing is padded.
 4. A confidential task that has work and budget is kept from a spare tick only if cleaning up after it would delay an ordinary task. A tick isn't spare if an ordinary task is waiting for cleanup, and no task above that one has budget left.
 5. An ordinary task never runs before the kernel has cleaned up after confidential work.
 6. The report tells the truth: every tick is counted once, and a difference that an ordinary task could see is shown.
 7. `deadlines` counts every job once, and reports it missed exactly when it was, in the same runs that `compare` would make.
 8. With protection, an ordinary task's row in `deadlines` is the same whatever the activity.
+9. In a run of an activity, the cleanup that's owed is never more than that activity's switch.
+10. An activity's switch changes nothing in the runs of any other activity.
 
 ## Other rules
 - With protection, a lower confidential task may cost a higher one its budget, again and again. Lower work that arrives just before the higher task's turn leaves cleanup, and the higher task then has no time to run before the next ordinary tick.
 - The idle time that privacy costs is the ticks in which the processor idles though a task is ready, and not how much more it idles than without protection.
-- The switch is the kernel's time, which the scenario's `switch` line limits. A budget counts only the ticks in which the task itself runs.
-- Ordinary tasks may know each task's priority, period and budget, and the longest switch. The secret is when the confidential tasks have work, and how much.
+- The switch is the kernel's time, which the activity's `switch` limits, or the scenario's if it gives none. A budget counts only the ticks in which the task itself runs.
+- Ordinary tasks may know each task's priority, period and budget, and the scenario's switch. The secret is when the confidential tasks have work, how much, and the activity's switch.
 - An ordinary task "could otherwise have noticed" if there's some confidential activity which it could have told from this one. So a tick is padded even if the other run of a pair happens not to use it either.
 - Work that a confidential task can't finish stays queued, across periods and without limit.
 - A job that arrives at a tick can run in that tick.
@@ -27,6 +30,9 @@ None.
 - A machine whose budgets add up to more than it has is simulated, and not refused.
 - A confidential task counts as waiting whenever it has work and isn't running, even if it's out of budget.
 - A padded tick counts as unused budget if the busiest run does confidential work in it, and otherwise as a switch.
+- The busiest run always has the scenario's switch, even if every activity gives a shorter one.
+- Cleanup for an ordinary task that's next in line comes before lower work, even in time that a shorter switch has saved. So lower work gets at most every second tick of that time.
+- An activity's switch is from 0 to the scenario's. One that's too large is found once the whole file has been read, so any other mistake in the file is reported first.
 - Names are single words, which are compared exactly, and can't have `#` or control characters.
 - If the reader of the output goes away, as with `| head`, the command ends quietly with 141.
 
