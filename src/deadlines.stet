@@ -9,25 +9,26 @@ import ./processor { Step, runs, used_this_period }
 import ./queue { Arrival, arrivals_at, arrivals_before, arrives }
 import ./run { Policy, Run, work_done }
 import ./score { Outcome, Score }
-import ./workload { Job, arrived_by, work_from }
+import ./workload { Activity, Job, arrived_by, work_from }
 
 // Each task's score, over one run for each shift.
 pub data Results { scores: List<Score>, runs: ProofOnly<List<Run>> }
 
-// The runs are of this machine and these jobs, and each score counts its task's jobs in all of
+// The runs are of this machine and this activity, and each score counts its task's jobs in all of
 // them.
 pub spec fn Results.is_of(
   self,
   machine: Machine,
   policy: Policy,
-  jobs: [Job],
+  activity: Activity,
   ticks: Int,
   shifts: Ticks,
 ) -> Bool {
   @runs.size == shifts
     and @scores.size == machine.tasks.size
     and (every shift, run in @runs {
-      run.simulates(machine, policy, later_by(jobs, shift)) and run.processor().now == ticks
+      run.simulates(machine, policy, Activity { ..activity, jobs: later_by(activity.jobs, shift) })
+        and run.processor().now == ticks
     })
     and every id, score in @scores { score.outcomes == outcomes_over(@runs, id) }
 }
@@ -52,7 +53,7 @@ spec fn outcomes_in(run: Run, shift: Ticks, id: TaskId) -> [Outcome] {
   task = processor.machine.tasks.get(id) else return []
   outcomes_of(
     Subject { task: id, kind: task.kind, ticks: processor.now, shift },
-    arrivals_before(lines_of(task, id, run.jobs), processor.now),
+    arrivals_before(lines_of(task, id, run.activity.jobs), processor.now),
     ticks_run(processor.history, id, task.kind),
   )
 }
@@ -107,22 +108,24 @@ spec fn follows(ledger: Ledger, run: Run, id: TaskId, ticks: Ticks, shift: Ticks
   processor = run.processor()
   task = processor.machine.tasks.get(id) else return false
   ledger.subject == Subject { task: id, kind: task.kind, ticks, shift }
-    and ledger.jobs() == arrivals_before(lines_of(task, id, run.jobs), ticks)
+    and ledger.jobs() == arrivals_before(lines_of(task, id, run.activity.jobs), ticks)
     and ledger.ran == ticks_run(processor.history, id, task.kind)
     and ledger.is_exact(processor.now)
 }
 
 // Simulates a new run of jobs that have been shifted, and returns a score for each task.
 fn score_run(edit run: Run, jobs: [Job], ticks: Ticks, shift: Ticks) -> List<Score> {
-  proved require run.jobs == jobs and run.processor().now == 0
+  proved require run.activity.jobs == jobs and run.processor().now == 0
   spec machine = (old run).processor().machine
-  claim run.simulates(machine, (old run).policy(), jobs) and run.processor().now == ticks
+  claim run.simulates(machine, (old run).policy(), (old run).activity)
+    and run.processor().now == ticks
   claim result.size == machine.tasks.size
   claim every id, score in result { score.outcomes == outcomes_in(run, shift, id) }
 
   var ledgers = open_ledgers(run, jobs, ticks, shift)
   for now in 0..ticks {
-    invariant run.simulates(machine, (old run).policy(), jobs) and run.processor().now == now
+    invariant run.simulates(machine, (old run).policy(), (old run).activity)
+      and run.processor().now == now
     invariant ledgers.size == machine.tasks.size
     invariant every id, ledger in ledgers { follows(ledger, run, id, ticks, shift) }
 
@@ -151,7 +154,7 @@ fn score_run(edit run: Run, jobs: [Job], ticks: Ticks, shift: Ticks) -> List<Sco
 }
 
 fn open_ledgers(run: Run, jobs: [Job], ticks: Ticks, shift: Ticks) -> List<Ledger> {
-  proved require run.jobs == jobs and run.processor().now == 0
+  proved require run.activity.jobs == jobs and run.processor().now == 0
   claim result.size == run.processor().machine.tasks.size
   claim every id, ledger in result { follows(ledger, run, id, ticks, shift) }
 
@@ -172,19 +175,19 @@ fn open_ledgers(run: Run, jobs: [Job], ticks: Ticks, shift: Ticks) -> List<Ledge
 pub fn measure(
   machine: Machine,
   policy: Policy,
-  jobs: [Job],
+  activity: Activity,
   ticks: Ticks,
   shifts: Ticks,
 ) -> Results {
-  claim result.is_of(machine, policy, jobs, ticks, shifts)
+  claim result.is_of(machine, policy, activity, ticks, shifts)
 
   var results = Results { scores: List.filled(machine.tasks.size, Score()), runs: proof_only([]) }
   for shift in 0..shifts {
-    invariant results.is_of(machine, policy, jobs, ticks, shift)
+    invariant results.is_of(machine, policy, activity, ticks, shift)
 
-    later = shifted(jobs, shift)
+    later = Activity { ..activity, jobs: shifted(activity.jobs, shift) }
     var run = Run(machine, policy, later)
-    add_each(edit results.scores, score_run(edit run, later, ticks, shift))
+    add_each(edit results.scores, score_run(edit run, later.jobs, ticks, shift))
     results.runs = proof_only(results.runs + [run])
   }
 
@@ -205,8 +208,8 @@ pub proof fn ordinary_row_keeps_secret(
   machine: Machine,
   ticks: Ticks,
   shifts: Ticks,
-  first: [Job],
-  second: [Job],
+  first: Activity,
+  second: Activity,
   a: Results,
   b: Results,
   id: TaskId,
@@ -236,7 +239,7 @@ pub proof fn done_jobs_had_the_time(run: Run, shift: Ticks, id: TaskId) {
 
   spec task = run.processor().machine.tasks[id]
   spec history = run.processor().history
-  spec jobs = arrivals_before(lines_of(task, id, run.jobs), history.size)
+  spec jobs = arrivals_before(lines_of(task, id, run.activity.jobs), history.size)
   spec ran = ticks_run(history, id, task.kind)
   ticks_run_are_steps(history, id, task.kind)
   prove every index in 0..jobs.size {

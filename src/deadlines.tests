@@ -3,10 +3,10 @@ import ./model
 import ./samples { confidential }
 
 test "each task's score is the model's" (drawn: Drawn) {
-  (machine, jobs, ticks) = (drawn.machine(), drawn.jobs(:first), drawn.ticks)
+  (machine, activity, ticks) = (drawn.machine(), drawn.activity(:first), drawn.ticks)
   for policy in Policy.all {
-    fates = model.fates(machine, jobs, model.steps_of(machine, policy, jobs, ticks))
-    scores = measure(machine, policy, jobs, ticks, shifts: 1).scores
+    fates = model.fates(machine, activity.jobs, model.steps_of(machine, policy, activity, ticks))
+    scores = measure(machine, policy, activity, ticks, shifts: 1).scores
     expect scores.size == machine.tasks.size
     for id, score in scores {
       own = fates.filter(fate => fate.task == id)
@@ -20,8 +20,10 @@ test "each task's score is the model's" (drawn: Drawn) {
 }
 
 test "with protection, an ordinary task's score is the same for any two activities" (drawn: Drawn) {
-  first = measure(drawn.machine(), :protected, drawn.jobs(:first), drawn.ticks, shifts: 3).scores
-  second = measure(drawn.machine(), :protected, drawn.jobs(:second), drawn.ticks, shifts: 3).scores
+  first =
+    measure(drawn.machine(), :protected, drawn.activity(:first), drawn.ticks, shifts: 3).scores
+  second =
+    measure(drawn.machine(), :protected, drawn.activity(:second), drawn.ticks, shifts: 3).scores
   for id, task in drawn.machine().tasks {
     if task.kind == :ordinary { expect figures(first[id]) == figures(second[id]) }
   }
@@ -34,12 +36,13 @@ fn figures(score: Score) -> (Int, Int, Int, Int?) {
 test "the largest jobs pile up, and each of them is missed" {
   machine = Machine { tasks: [confidential(1, 1)], longest_switch: 0 }
   jobs = [Job { task: 0, at: 0, work: 1 << 56, interval: 1 }]
-  expect figures(measure(machine, each(Policy.all), jobs, 1000, shifts: 1).scores[0])
+  expect figures(measure(machine, each(Policy.all), Activity { jobs }, 1000, shifts: 1).scores[0])
     == (1000, 0, 1000, none)
 }
 
 test "a job that's shifted out of the run isn't counted, however late it was written" {
   machine = Machine { tasks: [confidential(1, 1)], longest_switch: 0 }
   jobs = [Job { task: 0, at: 1, work: 1 }, Job { task: 0, at: 1 << 56, work: 1 }]
-  expect figures(measure(machine, each(Policy.all), jobs, 3, shifts: 5).scores[0]) == (2, 2, 0, 1)
+  expect figures(measure(machine, each(Policy.all), Activity { jobs }, 3, shifts: 5).scores[0])
+    == (2, 2, 0, 1)
 }

@@ -1,6 +1,6 @@
 // Small scenarios for tests to generate: a machine, two activities and the length of the runs.
 import ./machine { Kind, Machine, Task }
-import ./workload { Job }
+import ./workload { Activity, Job }
 
 // Budgets are small beside periods, so that many machines have spare time, and some have none.
 type Budget = Int where 1 <= it <= 4
@@ -17,7 +17,7 @@ type DrawnJobs = List<DrawnJob> where it.size <= 2
 data DrawnTask { kind: Kind, budget: Budget, spare: Spare, first: DrawnJobs, second: DrawnJobs }
 type DrawnTasks = List<DrawnTask> where it.size <= 5
 
-pub type Activity = first | second
+pub type Which = first | second
 
 pub type Drawn { tasks: DrawnTasks, longest_switch: Switch, pub ticks: RunLength }
 
@@ -29,11 +29,11 @@ pub fn Drawn.machine(self) -> Machine {
   Machine { tasks, longest_switch: @longest_switch }
 }
 
-pub fn Drawn.jobs(self, activity: Activity) -> List<Job> {
+pub fn Drawn.activity(self, which: Which) -> Activity {
   var jobs = List<Job>()
   for id, task in @tasks {
     if task.kind == :ordinary { continue }
-    own_jobs = if activity == :first { task.first } else { task.second }
+    own_jobs = if which == :first { task.first } else { task.second }
     for job in own_jobs {
       jobs.push(Job {
         task: id,
@@ -45,7 +45,7 @@ pub fn Drawn.jobs(self, activity: Activity) -> List<Job> {
     }
   }
 
-  jobs
+  Activity { jobs }
 }
 
 // The scenario file. Its tasks are named t0, t1 and so on, and its activities first and second.
@@ -55,9 +55,9 @@ pub fn Drawn.file(self) -> Text {
     file.add("{task.kind.name} t{id} budget {task.budget} period {task.period}\n")
   }
 
-  for activity in Activity.all {
-    file.add("activity {activity.name}\n")
-    for job in @jobs(activity) {
+  for which in Which.all {
+    file.add("activity {which.name}\n")
+    for job in @activity(which).jobs {
       file.add("job t{job.task} at {job.at} work {job.work}")
       if job.interval is some(interval) { file.add(" every {interval}") }
       if job.within is some(limit) { file.add(" within {limit}") }

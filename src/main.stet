@@ -12,7 +12,7 @@ import ./run { Policy, Run }
 import ./scenario { Scenario }
 import ./score { Score, was_missed }
 import ./scoreboard
-import ./workload { Job }
+import ./workload { Activity }
 
 // Simulates a fixed-priority scheduler that hides when confidential tasks are busy.
 data Options { command: Command }
@@ -52,9 +52,9 @@ fn load(file: cli.FileOrDash) -> Scenario {
   scenario.parse(text) catch e { fail BadInput { message: "{file.text()}: {e.message()}" } }
 }
 
-fn jobs_of(loaded: Scenario, activity: Str) -> [Job] {
-  loaded.activities.get(activity)
-    else fail BadInput { message: "the scenario has no activity named {activity}" }
+fn activity_named(loaded: Scenario, name: Str) -> read Activity {
+  loaded.activities.get(name)
+    else fail BadInput { message: "the scenario has no activity named {name}" }
 }
 
 fn compare(loaded: Scenario, first: Str, second: Str, options: Compare) {
@@ -63,9 +63,9 @@ fn compare(loaded: Scenario, first: Str, second: Str, options: Compare) {
     names.tasks == loaded.task_names
       and names.first == first
       and names.second == second
-      and loaded.activities.get(first) is some(first_jobs)
-      and loaded.activities.get(second) is some(second_jobs)
-      and comparison.is_of(loaded.machine, first_jobs, second_jobs, options.ticks)
+      and loaded.activities.get(first) is some(first_activity)
+      and loaded.activities.get(second) is some(second_activity)
+      and comparison.is_of(loaded.machine, first_activity, second_activity, options.ticks)
   }
 
   claim if succeeds { report.render called }
@@ -73,8 +73,8 @@ fn compare(loaded: Scenario, first: Str, second: Str, options: Compare) {
   var open = Excerpt { start: options.from }, hidden = Excerpt { start: options.from }
   comparison = pair.compare(
     loaded.machine,
-    jobs_of(loaded, first),
-    jobs_of(loaded, second),
+    activity_named(loaded, first),
+    activity_named(loaded, second),
     options.ticks,
     (tick, unprotected, protected) => {
       if options.from <= tick < options.from + options.width {
@@ -94,14 +94,14 @@ fn observe(loaded: Scenario, activity: Str, options: Observe) {
     ticks == options.ticks
       and observed.processor().machine == loaded.machine
       and (observed.policy() == :protected) == (not options.unprotected)
-      and loaded.activities.get(activity) is some(jobs)
-      and observed.jobs == jobs
+      and loaded.activities.get(activity) is some(named)
+      and observed.activity == named
   }
 
   claim if succeeds { readings.each_stretch returned _ }
 
   policy: Policy = if options.unprotected { :unprotected } else { :protected }
-  var run = Run(loaded.machine, policy, jobs_of(loaded, activity))
+  var run = Run(loaded.machine, policy, activity_named(loaded, activity))
   io.with_stdout(add => {
     readings.each_stretch(edit run, options.ticks, stretch => {
       add("{loaded.task_names[stretch.task]} {stretch.first}-{stretch.last}\n")
@@ -127,9 +127,10 @@ fn check_deadlines(loaded: Scenario, activity: Str, options: Deadlines) -> Bool 
     }
   }
 
-  jobs = jobs_of(loaded, activity)
-  unprotected = deadlines.measure(loaded.machine, :unprotected, jobs, options.ticks, options.shifts)
-  protected = deadlines.measure(loaded.machine, :protected, jobs, options.ticks, options.shifts)
+  chosen = activity_named(loaded, activity)
+  unprotected =
+    deadlines.measure(loaded.machine, :unprotected, chosen, options.ticks, options.shifts)
+  protected = deadlines.measure(loaded.machine, :protected, chosen, options.ticks, options.shifts)
   text = scoreboard.render(unprotected, protected, loaded.task_names, options.shifts)
   io.with_stdout(add => add(text))
   Score.total(protected.scores).missed == 0

@@ -1,9 +1,10 @@
 // These tests run the real main on a simulated machine.
 import server/scenarios { CommandResult, run_command, start_command }
-import ./drawn { Activity, Drawn }
+import ./drawn { Drawn, Which }
 import ./model { Fate }
 import ./processor { Step }
 import ./samples { letter }
+import ./workload { Job }
 
 const office: Str = """
   switch 2
@@ -398,8 +399,8 @@ test "a reader that goes away ends the tool with 141" with scenarios {
 
 // The tests below give the commands generated scenarios, and hold what they print to the model.
 
-fn model_steps(drawn: Drawn, policy: Policy, activity: Activity) -> List<Step> {
-  model.steps_of(drawn.machine(), policy, drawn.jobs(activity), drawn.ticks)
+fn model_steps(drawn: Drawn, policy: Policy, which: Which) -> List<Step> {
+  model.steps_of(drawn.machine(), policy, drawn.activity(which), drawn.ticks)
 }
 
 fn output_of(command: Str, drawn: Drawn) -> Text {
@@ -441,8 +442,8 @@ fn squeezed(report: Str) -> Text {
 fn table_row(label: Str, drawn: Drawn, figure: fn([Step], [Job]) -> Int) -> Text {
   var row = copy label
   for policy in [Policy.unprotected, :protected] {
-    for activity in Activity.all {
-      row.add(" {figure(model_steps(drawn, policy, activity), drawn.jobs(activity))}")
+    for which in Which.all {
+      row.add(" {figure(model_steps(drawn, policy, which), drawn.activity(which).jobs)}")
     }
   }
 
@@ -492,18 +493,16 @@ fn model_chart_rows(drawn: Drawn, policy: Policy, from: Int, end: Int) -> Text {
     own = model.own_step(drawn.machine(), id)
     mark = if task.kind == :ordinary { "#" } else { "o" }
     rows.add("t{id} ")
-    for activity in Activity.all {
-      shown = model_steps(drawn, policy, activity)[from..end]
-      rows.add(
-        "{activity.name} {shown.map(step => if step == own { mark } else { "." }).join("")}\n"
-      )
+    for which in Which.all {
+      shown = model_steps(drawn, policy, which)[from..end]
+      rows.add("{which.name} {shown.map(step => if step == own { mark } else { "." }).join("")}\n")
     }
   }
 
   rows.add("(the kernel) ")
-  for activity in Activity.all {
-    rows.add("{activity.name} ")
-    for step in model_steps(drawn, policy, activity)[from..end] {
+  for which in Which.all {
+    rows.add("{which.name} ")
+    for step in model_steps(drawn, policy, which)[from..end] {
       rows.push_char(if step is :cleanup | :padding { letter(step) } else { '.' })
     }
 
@@ -567,10 +566,10 @@ fn who_reads(step: Step) -> Text {
   if step is :ordinary(id) { "t{id}" } else { "no ordinary task" }
 }
 
-fn model_cost(drawn: Drawn, activity: Activity) -> Text {
-  padded = model_steps(drawn, :protected, activity).count(step => step == :padding)
+fn model_cost(drawn: Drawn, which: Which) -> Text {
+  padded = model_steps(drawn, :protected, which).count(step => step == :padding)
   tenths = (2000 * padded + drawn.ticks) / (2 * drawn.ticks)
-  "{padded.with_noun("idle tick", "idle ticks")} ({tenths / 10}.{tenths % 10}%) in {activity.name}"
+  "{padded.with_noun("idle tick", "idle ticks")} ({tenths / 10}.{tenths % 10}%) in {which.name}"
 }
 
 test "compare's sentences give the model's differences and costs" (drawn: Drawn) with scenarios {
@@ -588,8 +587,10 @@ type Shifts = Int where 1 <= it <= 4
 // The jobs of each shift's run.
 fn model_runs(drawn: Drawn, policy: Policy, shifts: Shifts) -> List<List<Fate>> {
   List.filled_by(shifts, shift => {
-    jobs = drawn.jobs(:first).map(job => Job { ..job, at: job.at + shift })
-    model.fates(drawn.machine(), jobs, model.steps_of(drawn.machine(), policy, jobs, drawn.ticks))
+    var activity = drawn.activity(:first)
+    for edit job in activity.jobs { job.at += shift }
+    steps = model.steps_of(drawn.machine(), policy, activity, drawn.ticks)
+    model.fates(drawn.machine(), activity.jobs, steps)
   })
 }
 

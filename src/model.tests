@@ -4,7 +4,7 @@
 import ./machine { Machine, TaskId }
 import ./processor { Step }
 import ./run { Policy }
-import ./workload { Job }
+import ./workload { Activity, Job }
 
 // The step in which this task runs.
 pub fn own_step(machine: Machine, id: TaskId) -> Step {
@@ -99,10 +99,10 @@ fn protected_step(machine: Machine, jobs: [Job], before: [Step], busiest: [Step]
   if ready.is_empty() { :idle } else { :padding }
 }
 
-pub fn steps_of(machine: Machine, policy: Policy, jobs: [Job], ticks: Int) -> List<Step> {
+pub fn steps_of(machine: Machine, policy: Policy, activity: Activity, ticks: Int) -> List<Step> {
   match policy {
-    :unprotected => unprotected_run(machine, jobs, ticks)
-    :protected => protected_run(machine, jobs, ticks)
+    :unprotected => unprotected_run(machine, activity.jobs, ticks)
+    :protected => protected_run(machine, activity.jobs, ticks)
   }
 }
 

@@ -5,7 +5,7 @@ import ./protected { busiest_run, busiest_step }
 import ./run { Policy, Run }
 import ./tally { Tally }
 import ./unprotected
-import ./workload { Job }
+import ./workload { Activity }
 
 pub data Side { run: Run, tally: Tally }
 
@@ -59,18 +59,18 @@ spec fn count_differences(first: [Step], second: [Step]) -> Int {
     + if last_of_first.observer() == last_of_second.observer() { 0 } else { 1 }
 }
 
-// Both runs are of this machine under this policy, and each has its own activity's jobs.
+// Both runs are of this machine under this policy, and each has its own activity.
 pub spec fn Pair.simulates(
   self,
   machine: Machine,
   policy: Policy,
-  first: [Job],
-  second: [Job],
+  first: Activity,
+  second: Activity,
 ) -> Bool {
   @first.run.simulates(machine, policy, first) and @second.run.simulates(machine, policy, second)
 }
 
-pub fn Pair.new(machine: Machine, policy: Policy, first: [Job], second: [Job]) -> Pair {
+pub fn Pair.new(machine: Machine, policy: Policy, first: Activity, second: Activity) -> Pair {
   claim result.simulates(machine, policy, first, second) and result.first.run.processor().now == 0
 
   Pair {
@@ -87,8 +87,8 @@ pub fn Pair.tick(edit self, busiest: Step) -> (Step, Step) {
   claim @simulates(
     start.processor().machine,
     start.policy(),
-    start.jobs,
-    (old self).second.run.jobs,
+    start.activity,
+    (old self).second.run.activity,
   )
   claim @first.run.processor().now == start.processor().now + 1
 
@@ -112,8 +112,8 @@ pub data Comparison { unprotected: Pair, protected: Pair }
 pub spec fn Comparison.is_of(
   self,
   machine: Machine,
-  first: [Job],
-  second: [Job],
+  first: Activity,
+  second: Activity,
   ticks: Int,
 ) -> Bool {
   @unprotected.simulates(machine, :unprotected, first, second)
@@ -125,8 +125,8 @@ pub spec fn Comparison.is_of(
 // `watch` is given each tick, with the unprotected pair's steps and then the protected pair's.
 pub fn compare(
   machine: Machine,
-  first: [Job],
-  second: [Job],
+  first: Activity,
+  second: Activity,
   ticks: Ticks,
   watch: fn(Ticks, (Step, Step), (Step, Step)),
 ) -> Comparison {

@@ -1,11 +1,12 @@
 import ./drawn { Drawn }
 import ./model
 import ./samples { confidential, ordinary }
+import ./workload { Job }
 
 // Compares these jobs with doing nothing.
 fn compare_with_rest(jobs: [Job]) -> Comparison {
   machine = Machine { tasks: [confidential(3, 10), ordinary(2, 10)], longest_switch: 1 }
-  compare(machine, [], jobs, 30, (_, _, _) => {})
+  compare(machine, Activity {}, Activity { jobs }, 30, (_, _, _) => {})
 }
 
 test "one tick of confidential work is noticed, unless it's protected" {
@@ -31,8 +32,13 @@ test "protection costs most when there's least confidential work, and nothing at
 }
 
 fn compare_drawn(drawn: Drawn, policy: Policy) -> Pair {
-  comparison =
-    compare(drawn.machine(), drawn.jobs(:first), drawn.jobs(:second), drawn.ticks, (_, _, _) => {})
+  comparison = compare(
+    drawn.machine(),
+    drawn.activity(:first),
+    drawn.activity(:second),
+    drawn.ticks,
+    (_, _, _) => {},
+  )
   match policy {
     :unprotected => comparison.unprotected
     :protected => comparison.protected
@@ -54,10 +60,10 @@ test "each run's figures, and the differences between them, are the model's" (dr
   machine = drawn.machine()
   for policy in Policy.all {
     pair = compare_drawn(drawn, policy)
-    first = model.steps_of(machine, policy, drawn.jobs(:first), drawn.ticks)
-    second = model.steps_of(machine, policy, drawn.jobs(:second), drawn.ticks)
-    expect_figures(pair.first, machine, drawn.jobs(:first), first)
-    expect_figures(pair.second, machine, drawn.jobs(:second), second)
+    first = model.steps_of(machine, policy, drawn.activity(:first), drawn.ticks)
+    second = model.steps_of(machine, policy, drawn.activity(:second), drawn.ticks)
+    expect_figures(pair.first, machine, drawn.activity(:first).jobs, first)
+    expect_figures(pair.second, machine, drawn.activity(:second).jobs, second)
 
     noticed = model.noticed_ticks(first, second)
     expect pair.differences == noticed.size

@@ -33,7 +33,7 @@ spec fn is_listed_up_to(history: [Step], end: Int) -> Bool {
 pub fn each_stretch<E>(edit run: Run, ticks: Ticks, handle: fn(Stretch) fails E) {
   proved require run.processor().now == 0
   spec start = old run
-  claim run.simulates(start.processor().machine, start.policy(), start.jobs)
+  claim run.simulates(start.processor().machine, start.policy(), start.activity)
   claim if succeeds { run.processor().now == ticks }
   claim if fails { pass_on failed _ }
 

@@ -4,7 +4,7 @@ import ./processor { Processor, Step, runs }
 import ./protected { Kernel, busiest_step }
 import ./rules { Situation }
 import ./unprotected
-import ./workload { Job, Workload, arrived_by }
+import ./workload { Activity, Job, Workload, arrived_by }
 
 pub type Policy = unprotected | protected
 
@@ -13,14 +13,15 @@ type Scheduler = unprotected(Processor) | protected(Kernel)
 pub type Run {
   scheduler: Scheduler,
   pub readonly workload: Workload,
-  pub readonly jobs: ProofOnly<List<Job>>,  // The activity that it started with.
+  pub readonly activity: ProofOnly<Activity>,
 }
-  claim @workload.has_work == who_has_work(@processor().machine, @jobs, @processor().history)
-  claim holds_unfinished_work(@workload, @jobs, @processor().history)
+  claim @workload.has_work
+    == who_has_work(@processor().machine, @activity.jobs, @processor().history)
+  claim holds_unfinished_work(@workload, @activity.jobs, @processor().history)
 
   // Every step so far keeps its scheduler's rules, given the work that had arrived by then.
   claim every tick, step in @processor().history {
-    follows(@policy(), @processor().machine, @jobs, @processor().history[..tick], step)
+    follows(@policy(), @processor().machine, @activity.jobs, @processor().history[..tick], step)
   }
 
 spec fn follows(policy: Policy, machine: Machine, jobs: [Job], before: [Step], step: Step) -> Bool {
@@ -53,21 +54,21 @@ pub spec fn work_done(history: [Step], id: Int) -> Int {
   history.count(step => runs(step, id, :confidential))
 }
 
-pub spec fn Run.simulates(self, machine: Machine, policy: Policy, jobs: [Job]) -> Bool {
-  @processor().machine == machine and @policy() == policy and @jobs == jobs
+pub spec fn Run.simulates(self, machine: Machine, policy: Policy, activity: Activity) -> Bool {
+  @processor().machine == machine and @policy() == policy and @activity == activity
 }
 
-pub fn Run.new(machine: Machine, policy: Policy, jobs: [Job]) -> Run {
-  claim result.simulates(machine, policy, jobs) and result.processor().now == 0
+pub fn Run.new(machine: Machine, policy: Policy, activity: Activity) -> Run {
+  claim result.simulates(machine, policy, activity) and result.processor().now == 0
 
   scheduler: Scheduler = match policy {
     :unprotected => :unprotected(Processor(machine))
     :protected => :protected(Kernel(machine))
   }
 
-  var workload = Workload(jobs, machine.tasks.size)
+  var workload = Workload(activity.jobs, machine.tasks.size)
   workload.admit(0)
-  Run { scheduler, workload, jobs: proof_only(jobs) }
+  Run { scheduler, workload, activity: proof_only(activity) }
 }
 
 pub fn Run.policy(self) -> Policy {
@@ -90,7 +91,7 @@ fn Scheduler.processor(self) -> read Processor {
 pub fn Run.tick(edit self) -> Step {
   spec start = (old self).processor()
   claim @policy() == (old self).policy() and @processor().machine == start.machine
-  claim @jobs == old @jobs
+  claim @activity == old @activity
   claim @processor().history == start.history + [result] and @processor().now == start.now + 1
   claim start.allows(result)
   claim if result is :confidential(id) { (old @workload).has_work[id] }
@@ -107,8 +108,8 @@ pub fn Run.tick(edit self) -> Step {
 
   // The step's work has been taken off, and admitting the next tick's jobs changes no total.
   prove @scheduler.processor().history == start.history + [step]
-  prove holds_unfinished_work(@workload, @jobs, start.history + [step])
+  prove holds_unfinished_work(@workload, @activity.jobs, start.history + [step])
   @workload.admit(@scheduler.processor().now)
-  prove holds_unfinished_work(@workload, @jobs, start.history + [step])
+  prove holds_unfinished_work(@workload, @activity.jobs, start.history + [step])
   step
 }

@@ -4,7 +4,7 @@ import ./samples { confidential, letter, ordinary }
 
 fn schedule(policy: Policy, jobs: [Job]) -> Text {
   machine = Machine { tasks: [confidential(2, 6), ordinary(2, 6)], longest_switch: 1 }
-  var run = Run(machine, policy, jobs), letters = ""
+  var run = Run(machine, policy, Activity { jobs }), letters = ""
   for _ in 0..18 { letters.push_char(letter(run.tick())) }
   letters
 }
@@ -21,17 +21,17 @@ test "a job can run in the tick in which it arrives" {
   expect schedule(:protected, jobs) == "=A~bb.=A~bb.=A~bb."
 }
 
-fn steps_of(machine: Machine, policy: Policy, jobs: [Job], ticks: Int) -> List<Step> {
-  var run = Run(machine, policy, jobs), steps = List<Step>()
+fn steps_of(machine: Machine, policy: Policy, activity: Activity, ticks: Int) -> List<Step> {
+  var run = Run(machine, policy, activity), steps = List<Step>()
   for _ in 0..ticks { steps.push(run.tick()) }
   steps
 }
 
 test "every step of a run is the model's" (drawn: Drawn) {
-  (machine, jobs) = (drawn.machine(), drawn.jobs(:first))
+  (machine, activity) = (drawn.machine(), drawn.activity(:first))
   for policy in Policy.all {
-    expect steps_of(machine, policy, jobs, drawn.ticks)
-      == model.steps_of(machine, policy, jobs, drawn.ticks)
+    expect steps_of(machine, policy, activity, drawn.ticks)
+      == model.steps_of(machine, policy, activity, drawn.ticks)
   }
 }
 
@@ -40,7 +40,8 @@ test "with a long switch, every step is the model's, whenever the work arrives" 
   tasks = [confidential(12, 50), ordinary(3, 40), confidential(20, 70)]
   machine = Machine { tasks, longest_switch: each(9, 30) }
   jobs = [Job { task: 0, at: each(0..50), work: 12 }, Job { task: 2, at: 30, work: 25 }]
-  expect steps_of(machine, :protected, jobs, 150) == model.steps_of(machine, :protected, jobs, 150)
+  expect steps_of(machine, :protected, Activity { jobs }, 150)
+    == model.steps_of(machine, :protected, Activity { jobs }, 150)
 }
 
 // The owner has settled that this stays.
@@ -52,8 +53,12 @@ test "a lower confidential task's late work can cost a higher one every second p
     Job { task: 2, at: 17, work: 2, interval: 20 },
   ]
 
-  expect steps_of(machine, :unprotected, jobs, 1000).count(step => step == :confidential(0)) == 100
-  expect steps_of(machine, :protected, jobs, 1000).count(step => step == :confidential(0)) == 51
+  expect steps_of(machine, :unprotected, Activity { jobs }, 1000)
+      .count(step => step == :confidential(0))
+    == 100
+  expect steps_of(machine, :protected, Activity { jobs }, 1000)
+      .count(step => step == :confidential(0))
+    == 51
 }
 
 // So no time is set aside that confidential tasks could never use.
@@ -64,7 +69,7 @@ test "on any machine, there's an activity that protection costs nothing" (drawn:
     if step is :confidential(task) { jobs.push(Job { task, at, work: 1 }) }
   }
 
-  steps = steps_of(machine, :protected, jobs, drawn.ticks)
+  steps = steps_of(machine, :protected, Activity { jobs }, drawn.ticks)
   expect not steps.has(:padding)
-  expect steps == steps_of(machine, :unprotected, jobs, drawn.ticks)
+  expect steps == steps_of(machine, :unprotected, Activity { jobs }, drawn.ticks)
 }

@@ -6,9 +6,9 @@
 //     activity vote
 //       job ballots at 0 work 4 every 20 within 15
 import ./machine { Kind, Length, Machine, Task, TaskId, Ticks }
-import ./workload { Job }
+import ./workload { Activity, Job }
 
-pub data Scenario { machine: Machine, task_names: List<Text>, activities: Map<Text, List<Job>> }
+pub data Scenario { machine: Machine, task_names: List<Text>, activities: Map<Text, Activity> }
 
 pub table Problem    | message: Str {
   unknown_line       | "expected switch, ordinary, confidential, activity or job"
@@ -43,7 +43,7 @@ type Draft {
   longest_switch: Ticks? = none,
   tasks: List<Task> = [],
   task_ids: Map<Text, TaskId> = Map(),
-  activities: Map<Text, List<Job>> = Map(),  // Jobs are added to the last one.
+  activities: Map<Text, Activity> = Map(),  // Jobs are added to the last one.
 }
 
 pub fn parse(text: Str) -> Scenario {
@@ -95,7 +95,7 @@ fn Draft.add_activity(edit self, words: [Str]) {
   check_name(name)
   if @activities.has(name) { fail Problem.second_activity }
 
-  @activities[name] = []
+  @activities[name] = Activity {}
 }
 
 fn Draft.add_job(edit self, words: [Str]) {
@@ -113,7 +113,7 @@ fn Draft.add_job(edit self, words: [Str]) {
   if @tasks[task].kind == :ordinary { fail Problem.ordinary_job }
 
   job = Job { task, at: parse_ticks(at), work: parse_length(work), interval, within }
-  @activities.value_at(@activities.size - 1).push(job)
+  @activities.value_at(@activities.size - 1).jobs.push(job)
 }
 
 // Names are printed in reports, so one mustn't be able to control the terminal.

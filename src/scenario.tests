@@ -19,8 +19,8 @@ test "a scenario is read, whatever its line ends" {
     == Machine { tasks: [ordinary(2, 10), confidential(5, 20)], longest_switch: 2 }
   expect scenario.task_names == ["mail", "wählen"]
   expect scenario.activities.keys() == ["nothing", "vote"]
-  expect scenario.activities["nothing"].is_empty()
-  expect scenario.activities["vote"]
+  expect scenario.activities["nothing"].jobs.is_empty()
+  expect scenario.activities["vote"].jobs
     == [Job { task: 1, at: 0, work: 4, interval: 20 }, Job { task: 1, at: 7, work: 1 }]
 }
 
@@ -59,7 +59,7 @@ test "each mistake is refused, with its line number" {
 
 test "a job may end with a deadline, after any interval" {
   lines = "activity due\njob wählen at 1 work 2 within 3\njob wählen at 4 work 5 every 6 within 7"
-  expect parse("{sample}\n{lines}").activities["due"] == [
+  expect parse("{sample}\n{lines}").activities["due"].jobs == [
     Job { task: 1, at: 1, work: 2, within: 3 },
     Job { task: 1, at: 4, work: 5, interval: 6, within: 7 },
   ]
@@ -89,7 +89,7 @@ test "a damaged scenario is refused, or is one that can be run" (position: u16, 
 
   tasks = scenario.machine.tasks
   expect scenario.task_names.size == tasks.size
-  for _, jobs in scenario.activities {
-    expect jobs.all(job => tasks[job.task].kind == :confidential)
+  for _, activity in scenario.activities {
+    expect activity.jobs.all(job => tasks[job.task].kind == :confidential)
   }
 }

@@ -43,7 +43,7 @@ pub spec fn Tally.counts_each_task(self, run: Run) -> Bool {
     and @wanted.size == machine.tasks.size
     and every id, task in machine.tasks {
       @ran[id] == history.count(step => runs(step, id, task.kind))
-        and @waited(id) == ticks_waited(machine, run.jobs, history, id)
+        and @waited(id) == ticks_waited(machine, run.activity.jobs, history, id)
     }
 }
 
@@ -81,7 +81,7 @@ spec fn padded_for_budget(machine: Machine, history: [Step]) -> Int {
 pub fn Tally.measure_tick(edit self, edit run: Run, busiest: Step) -> Step {
   proved require busiest == busiest_step(run.processor().machine, run.processor().now)
   spec start = (old run).processor()
-  claim run.simulates(start.machine, (old run).policy(), (old run).jobs)
+  claim run.simulates(start.machine, (old run).policy(), (old run).activity)
   claim run.processor().history == start.history + [result]
   claim if (old self).describes(start.history) { @describes(run.processor().history) }
   claim if (old self).counts_each_task(old run) { @counts_each_task(run) }
@@ -97,7 +97,8 @@ pub fn Tally.measure_tick(edit self, edit run: Run, busiest: Step) -> Step {
   }
 
   prove every id in 0..start.machine.tasks.size {
-    @wanted[id] == (old @wanted)[id] + Int(wants_to_run(start.machine, run.jobs, start.history, id))
+    @wanted[id]
+      == (old @wanted)[id] + Int(wants_to_run(start.machine, run.activity.jobs, start.history, id))
   }
 
   step = run.tick()

@@ -2,10 +2,12 @@ import ./processor { Processor }
 import ./run { Policy }
 import ./samples { confidential, ordinary }
 import ./unprotected
-import ./workload { Job }
+import ./workload { Activity, Job }
 
 fn measure(machine: Machine, policy: Policy, jobs: [Job], ticks: Int) -> (Tally, Run) {
-  var run = Run(machine, policy, jobs), tally = Tally(machine), busiest = Processor(machine)
+  var run = Run(machine, policy, Activity { jobs })
+  var tally = Tally(machine)
+  var busiest = Processor(machine)
   all_busy = machine.tasks.map(_ => true)
   for _ in 0..ticks {
     _ = tally.measure_tick(edit run, unprotected.tick(edit busiest, all_busy))

@@ -11,6 +11,9 @@ pub data Job {
   within: Length? = none,
 }
 
+// What the council does in a run. All of it is secret.
+pub data Activity { jobs: List<Job> = [] }
+
 data Arrival { due: Int, job: Job }
 
 pub type Workload {

@@ -163,7 +163,7 @@ proof fn has_arrived(jobs: [Job], id: TaskId, end: Ticks, index: Int, tick: Tick
 
 proof fn work_waits_for_arrival(run: Run, id: TaskId, index: Int) {
   spec history = run.processor().history
-  spec jobs = arrivals_before(run.jobs.filter(job => job.task == id), history.size)
+  spec jobs = arrivals_before(run.activity.jobs.filter(job => job.task == id), history.size)
   spec ran = ticks_run(history, id, :confidential)
 
   require id < run.processor().machine.tasks.size, 0 <= index < jobs.size
@@ -173,7 +173,7 @@ proof fn work_waits_for_arrival(run: Run, id: TaskId, index: Int) {
   ticks_run_are_steps(history, id, :confidential)
   prove every count in work_of(jobs[..index])..ran.size { jobs[index].at <= ran[count] } by {
     runs_only_with_work(run, id, ran[count])
-    has_arrived(run.jobs, id, history.size, index, ran[count])
+    has_arrived(run.activity.jobs, id, history.size, index, ran[count])
   }
 }
 
@@ -182,5 +182,5 @@ proof fn runs_only_with_work(run: Run, id: TaskId, tick: Ticks) {
 
   require tick < history.size, history[tick] == :confidential(id)
 
-  claim work_done(history[..tick], id) < arrived_by(run.jobs, id, tick)
+  claim work_done(history[..tick], id) < arrived_by(run.activity.jobs, id, tick)
 }
