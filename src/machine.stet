@@ -11,5 +11,5 @@ pub data Task { kind: Kind, budget: Length, period: Length }
 
 pub data Machine {
   tasks: List<Task>,      // The highest priority comes first.
-  longest_switch: Ticks,  // The most cleanup that confidential work can leave.
+  longest_switch: Ticks,  // The most cleanup that any activity can leave.
 }

@@ -44,21 +44,22 @@ fn ready_steps(machine: Machine, jobs: [Job], before: [Step]) -> List<Step> {
   ready
 }
 
-fn cleanup_left(machine: Machine, steps: [Step]) -> Int {
+fn cleanup_left(machine: Machine, activity: Activity, steps: [Step]) -> Int {
+  most = activity.switch else machine.longest_switch
   var left = 0
   for step in steps {
-    if step is :confidential(_) and left < machine.longest_switch { left += 1 }
+    if step is :confidential(_) and left < most { left += 1 }
     if step is :cleanup { left -= 1 }
   }
 
   left
 }
 
-fn unprotected_run(machine: Machine, jobs: [Job], ticks: Int) -> List<Step> {
+fn unprotected_run(machine: Machine, activity: Activity, ticks: Int) -> List<Step> {
   var steps = List<Step>()
   for _ in 0..ticks {
-    first = ready_steps(machine, jobs, steps).first() else :idle
-    must_clean = first is not :confidential(_) and cleanup_left(machine, steps) > 0
+    first = ready_steps(machine, activity.jobs, steps).first() else :idle
+    must_clean = first is not :confidential(_) and cleanup_left(machine, activity, steps) > 0
     steps.push(if must_clean { :cleanup } else { first })
   }
 
@@ -69,40 +70,45 @@ fn endless_jobs(machine: Machine) -> List<Job> {
   List.filled_by(machine.tasks.size, task => Job { task, at: 0, work: 1 << 56 })
 }
 
-// What the unprotected scheduler does if no task ever runs out of work.
+// What the unprotected scheduler does if no task ever runs out of work, with the longest switch.
 pub fn busiest_run(machine: Machine, ticks: Int) -> List<Step> {
-  unprotected_run(machine, endless_jobs(machine), ticks)
+  unprotected_run(machine, Activity { jobs: endless_jobs(machine) }, ticks)
 }
 
-fn protected_run(machine: Machine, jobs: [Job], ticks: Int) -> List<Step> {
+fn protected_run(machine: Machine, activity: Activity, ticks: Int) -> List<Step> {
   busiest = busiest_run(machine, ticks + machine.longest_switch)
   var steps = List<Step>()
-  for _ in 0..ticks { steps.push(protected_step(machine, jobs, steps, busiest)) }
+  for _ in 0..ticks {
+    steps.push(protected_step(machine, activity, steps, busiest))
+  }
+
   steps
 }
 
-fn protected_step(machine: Machine, jobs: [Job], before: [Step], busiest: [Step]) -> Step {
+fn protected_step(machine: Machine, activity: Activity, before: [Step], busiest: [Step]) -> Step {
   now = before.size
   if busiest[now] is :ordinary(_) { return busiest[now] }
 
   // Only unused budget is handed down, and there's none above an ordinary task that's next in line.
   next_in_line = ready_steps(machine, endless_jobs(machine), before).first()
-  if next_in_line is some(:ordinary(_)) and cleanup_left(machine, before) > 0 { return :cleanup }
+  if next_in_line is some(:ordinary(_)) and cleanup_left(machine, activity, before) > 0 {
+    return :cleanup
+  }
 
-  ready = ready_steps(machine, jobs, before)
+  ready = ready_steps(machine, activity.jobs, before)
   if ready.first_where(step => step is :confidential(_)) is some(work) {
-    cleanup = cleanup_left(machine, before + [work])
+    cleanup = cleanup_left(machine, activity, before + [work])
     if not busiest[now + 1..now + 1 + cleanup].any(step => step is :ordinary(_)) { return work }
   }
 
-  if cleanup_left(machine, before) > 0 { return :cleanup }
+  if cleanup_left(machine, activity, before) > 0 { return :cleanup }
   if ready.is_empty() { :idle } else { :padding }
 }
 
 pub fn steps_of(machine: Machine, policy: Policy, activity: Activity, ticks: Int) -> List<Step> {
   match policy {
-    :unprotected => unprotected_run(machine, activity.jobs, ticks)
-    :protected => protected_run(machine, activity.jobs, ticks)
+    :unprotected => unprotected_run(machine, activity, ticks)
+    :protected => protected_run(machine, activity, ticks)
   }
 }
 

@@ -27,6 +27,7 @@ pub data Account {
 
 pub type Processor {
   pub readonly machine: Machine,
+  pub readonly switch: Ticks,  // The most cleanup that the work in this run can leave.
   pub readonly accounts: List<Account>,
   pub readonly now: Ticks,
   pub readonly dirty: Ticks,  // The cleanup that's needed before an ordinary task can run.
@@ -34,7 +35,8 @@ pub type Processor {
   pub readonly history: ProofOnly<List<Step>>,
 }
   claim @history.size == @now and @accounts.size == @machine.tasks.size
-  claim @dirty == cleanup_due(@history, @machine.longest_switch)
+  claim @switch <= @machine.longest_switch
+  claim @dirty == cleanup_due(@history, @switch)
   claim every id, task in @machine.tasks {
     @accounts[id].period_end == @now - @now % task.period + task.period
   }
@@ -55,22 +57,24 @@ pub spec fn runs(step: Step, id: Int, kind: Kind) -> Bool {
   }
 }
 
-// Each tick of confidential work leaves one more tick of cleanup, up to the longest switch.
-pub spec fn cleanup_due(history: [Step], longest_switch: Ticks) -> Int {
-  claim result <= longest_switch
+// Each tick of confidential work leaves one more tick of cleanup, up to `switch`.
+pub spec fn cleanup_due(history: [Step], switch: Ticks) -> Int {
+  claim result <= switch
 
   last = history.last() else return 0
-  before = cleanup_due(history[..history.size - 1], longest_switch)
+  before = cleanup_due(history[..history.size - 1], switch)
   match last {
-    :confidential(_) => min(before + 1, longest_switch)
+    :confidential(_) => min(before + 1, switch)
     :cleanup => before - 1
     else => before
   }
 }
 
-pub fn Processor.new(machine: Machine) -> Processor {
+pub fn Processor.new(machine: Machine, switch: Ticks) -> Processor {
+  require switch <= machine.longest_switch
+
   accounts = machine.tasks.map(task => Account { left: task.budget, period_end: task.period })
-  Processor { machine, accounts, now: 0, dirty: 0, next_refill: 0, history: proof_only([]) }
+  Processor { machine, switch, accounts, now: 0, dirty: 0, next_refill: 0, history: proof_only([]) }
 }
 
 pub fn Processor.has_budget(self, id: TaskId, kind: Kind) -> Bool {
@@ -92,7 +96,7 @@ pub spec fn Processor.allows(self, step: Step) -> Bool {
   }
 }
 
-pub fn Processor.dirty_after_work(self) -> Ticks { min(@dirty + 1, @machine.longest_switch) }
+pub fn Processor.dirty_after_work(self) -> Ticks { min(@dirty + 1, @switch) }
 
 // Spends one tick on the step, and refills the budget of each task whose period that ends.
 pub fn Processor.execute(edit self, step: Step) {
@@ -106,7 +110,7 @@ pub fn Processor.execute(edit self, step: Step) {
   }
 
   // **A clean switch.** An ordinary task never finds what confidential work left behind.
-  claim if step is :ordinary(_) { cleanup_due(old @history, @machine.longest_switch) == 0 }
+  claim if step is :ordinary(_) { cleanup_due(old @history, @switch) == 0 }
 
   match step {
     :ordinary(id) => @accounts[id].left -= 1

@@ -2,8 +2,8 @@ import ./machine { Kind, Task }
 import ./model
 import ./samples { confidential, letter, ordinary, work_at }
 
-fn schedule(machine: Machine, work: [Str], ticks: Int) -> Text {
-  var kernel = Kernel(machine), letters = ""
+fn schedule(machine: Machine, work: [Str], ticks: Int, switch: Ticks? = none) -> Text {
+  var kernel = Kernel(machine, switch else machine.longest_switch), letters = ""
   for tick in 0..ticks { letters.push_char(letter(kernel.tick(work_at(work, tick)))) }
   letters
 }
@@ -63,6 +63,29 @@ test "lower confidential work doesn't take the cleanup that an ordinary task is 
   expect schedule(machine, [busy, "", busy], 15) == "A~bA~bAC~A~~A~b"
 }
 
+test "a shorter switch never lets an ordinary task start sooner, even at full load" {
+  machine = Machine { tasks: [confidential(4, 10), ordinary(2, 10)], longest_switch: 3 }
+  busy = "x".repeat(10)
+  expect schedule(machine, [busy, ""], 10, switch: 3) == "AAAA~~~bb."
+  expect schedule(machine, [busy, ""], 10, switch: 1) == "AAAA~==bb."
+  expect schedule(machine, [busy, ""], 10, switch: 0) == "AAAA===bb."
+}
+
+test "lower confidential work uses the time saved, though the cleanup still comes first" {
+  tasks = [confidential(5, 12), ordinary(1, 12), confidential(4, 12)]
+  machine = Machine { tasks, longest_switch: 5 }
+  busy = "x".repeat(12)
+  expect schedule(machine, [busy, "", busy], 12, switch: 5) == "AAAAA~~~~~bC"
+  expect schedule(machine, [busy, "", busy], 12, switch: 1) == "AAAAA~C~C~bC"
+  expect schedule(machine, [busy, "", busy], 12, switch: 0) == "AAAAACCCC=b."
+}
+
+test "with a shorter switch, late work goes on closer to an ordinary task's turn" {
+  machine = Machine { tasks: [ordinary(2, 8), confidential(3, 8)], longest_switch: 2 }
+  expect schedule(machine, ["", ".....xxxxxx"], 11, switch: 1) == "aa...BB~aaB"
+  expect schedule(machine, ["", ".....xxxxxx"], 11, switch: 0) == "aa...BBBaaB"
+}
+
 test "with no ordinary task, late work runs at once" {
   machine = Machine { tasks: [confidential(4, 8)], longest_switch: 1000 }
   expect schedule(machine, ["....xxxxxxxxxxxx"], 16) == "....AAAAAAAA~~~~"
@@ -86,8 +109,8 @@ fn machine_of(drawn: [Drawn], longest_switch: Ticks) -> Machine {
   Machine { tasks, longest_switch }
 }
 
-fn steps_of(machine: Machine, work: [u64]) -> List<Step> {
-  var kernel = Kernel(machine), steps = List<Step>()
+fn steps_of(machine: Machine, work: [u64], switch: Ticks? = none) -> List<Step> {
+  var kernel = Kernel(machine, switch else machine.longest_switch), steps = List<Step>()
   for tick in 0..run_length {
     steps.push(kernel.tick(work.map(bits => (bits >> tick) & 1 == 1)))
   }
@@ -98,10 +121,12 @@ fn steps_of(machine: Machine, work: [u64]) -> List<Step> {
 test "two activities look the same to ordinary tasks" (drawn: DrawnTasks, switch: Switch) {
   machine = machine_of(drawn, switch)
   first = steps_of(machine, drawn.map(task => task.first_work))
-  second = steps_of(machine, drawn.map(task => task.second_work))
-  for tick in 0..run_length {
-    if first[tick] is :ordinary(_) or second[tick] is :ordinary(_) {
-      expect first[tick] == second[tick]
+  for own_switch in 0..=switch {
+    second = steps_of(machine, drawn.map(task => task.second_work), own_switch)
+    for tick in 0..run_length {
+      if first[tick] is :ordinary(_) or second[tick] is :ordinary(_) {
+        expect first[tick] == second[tick]
+      }
     }
   }
 }

@@ -1,13 +1,18 @@
 // What the protected scheduler promises of each step. The rules read none of its counters, so that
 // they can be claimed of a whole run, and so that a slip in the code can't change them too.
-import ./machine { Kind, Machine }
+import ./machine { Kind, Machine, Ticks }
 import ./processor { Step, cleanup_due, used_this_period }
 import ./protected { busiest_run, busiest_step }
 import ./unprotected { is_ready }
 
-// All that a scheduler has to go on in a tick. `has_work` says which confidential tasks want to
-// run.
-pub spec data Situation { machine: Machine, before: List<Step>, has_work: List<Bool> }
+// All that a scheduler has to go on in a tick. `switch` is the activity's, and `has_work` says
+// which confidential tasks want to run.
+pub spec data Situation {
+  machine: Machine,
+  switch: Ticks,
+  before: List<Step>,
+  has_work: List<Bool>,
+}
 
 pub spec fn Situation.permits(self, step: Step) -> Bool {
   @keeps_secret(step)
@@ -26,11 +31,15 @@ pub spec fn Situation.keeps_secret(self, step: Step) -> Bool {
 
 // **No cost at full load.** Until a confidential task has no work for a tick that it gets in the
 // busiest run, there's nothing to hide. So the run is the busiest run, which is never padded.
+// With a shorter switch, there's one more thing to hide: that the cleanup was over early.
 pub spec fn Situation.departs_only_to_hide(self, step: Step) -> Bool {
   busiest = busiest_step(@machine, @before.size)
   step == busiest
     or @before != busiest_run(@machine, @before.size)
     or (busiest is :confidential(id) and @has_work.get(id) != true)
+    or (@switch < @machine.longest_switch
+      and busiest is :cleanup
+      and cleanup_due(@before, @switch) == 0)
 }
 
 // **No needless padding.** An ordinary task only waits through a tick that busy confidential tasks
@@ -46,13 +55,13 @@ pub spec fn Situation.delays_only_to_hide(self, step: Step) -> Bool {
 pub spec fn Situation.holds_back_only_to_hide(self, step: Step) -> Bool {
   if step is :confidential(_) or not @has_ready(:confidential) { return true }
   if step is :cleanup and is_ordinary_task_next(@machine, @before) { return true }
-  cleanup = min(cleanup_due(@before, @machine.longest_switch) + 1, @machine.longest_switch)
+  cleanup = min(cleanup_due(@before, @switch) + 1, @switch)
   any tick in @before.size..=@before.size + cleanup { busiest_step(@machine, tick) is :ordinary(_) }
 }
 
 // No tick is wasted while there's cleanup to do, since what's left could hold back work later.
 pub spec fn Situation.cleans_up_first(self, step: Step) -> Bool {
-  step is not :padding | :idle or cleanup_due(@before, @machine.longest_switch) == 0
+  step is not :padding | :idle or cleanup_due(@before, @switch) == 0
 }
 
 // A tick that's lost while any task is ready is reported as padding, and no other tick is.

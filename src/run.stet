@@ -15,20 +15,28 @@ pub type Run {
   pub readonly workload: Workload,
   pub readonly activity: ProofOnly<Activity>,
 }
+  claim @processor().switch == @activity.switch_on(@processor().machine)
   claim @workload.has_work
     == who_has_work(@processor().machine, @activity.jobs, @processor().history)
   claim holds_unfinished_work(@workload, @activity.jobs, @processor().history)
 
   // Every step so far keeps its scheduler's rules, given the work that had arrived by then.
   claim every tick, step in @processor().history {
-    follows(@policy(), @processor().machine, @activity.jobs, @processor().history[..tick], step)
+    follows(@policy(), @processor().machine, @activity, @processor().history[..tick], step)
   }
 
-spec fn follows(policy: Policy, machine: Machine, jobs: [Job], before: [Step], step: Step) -> Bool {
-  has_work = who_has_work(machine, jobs, before)
+spec fn follows(
+  policy: Policy,
+  machine: Machine,
+  activity: Activity,
+  before: [Step],
+  step: Step,
+) -> Bool {
+  switch = activity.switch_on(machine)
+  has_work = who_has_work(machine, activity.jobs, before)
   match policy {
-    :unprotected => step == unprotected.step_after(machine, before, has_work)
-    :protected => Situation { machine, before, has_work }.permits(step)
+    :unprotected => step == unprotected.step_after(machine, switch, before, has_work)
+    :protected => Situation { machine, switch, before, has_work }.permits(step)
   }
 }
 
@@ -61,9 +69,10 @@ pub spec fn Run.simulates(self, machine: Machine, policy: Policy, activity: Acti
 pub fn Run.new(machine: Machine, policy: Policy, activity: Activity) -> Run {
   claim result.simulates(machine, policy, activity) and result.processor().now == 0
 
+  switch = activity.switch_on(machine)
   scheduler: Scheduler = match policy {
-    :unprotected => :unprotected(Processor(machine))
-    :protected => :protected(Kernel(machine))
+    :unprotected => :unprotected(Processor(machine, switch))
+    :protected => :protected(Kernel(machine, switch))
   }
 
   var workload = Workload(activity.jobs, machine.tasks.size)

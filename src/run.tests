@@ -40,8 +40,9 @@ test "with a long switch, every step is the model's, whenever the work arrives" 
   tasks = [confidential(12, 50), ordinary(3, 40), confidential(20, 70)]
   machine = Machine { tasks, longest_switch: each(9, 30) }
   jobs = [Job { task: 0, at: each(0..50), work: 12 }, Job { task: 2, at: 30, work: 25 }]
-  expect steps_of(machine, :protected, Activity { jobs }, 150)
-    == model.steps_of(machine, :protected, Activity { jobs }, 150)
+  activity = Activity { jobs, switch: each(none, 6) }
+  expect steps_of(machine, :protected, activity, 150)
+    == model.steps_of(machine, :protected, activity, 150)
 }
 
 // The owner has settled that this stays.

@@ -1,13 +1,13 @@
 // An everyday fixed-priority scheduler. It gives a confidential task's unused time to whoever is
 // next, and switches as fast as it can, so both show when the confidential tasks are busy.
-import ./machine { Machine }
+import ./machine { Machine, Ticks }
 import ./processor { Processor, Step, cleanup_due, used_this_period }
 
 // Chooses the step for the next tick. `has_work` says which confidential tasks want to run.
 pub fn next_step(processor: Processor, has_work: [Bool]) -> Step {
   require has_work.size == processor.accounts.size
   claim processor.allows(result)
-  claim result == step_after(processor.machine, processor.history, has_work)
+  claim result == step_after(processor.machine, processor.switch, processor.history, has_work)
 
   for id, task in processor.machine.tasks {
     if not processor.is_ready(id, has_work) { continue }
@@ -29,8 +29,8 @@ pub fn tick(edit processor: Processor, has_work: [Bool]) -> Step {
 }
 
 // The same choice as `next_step`'s, worked out from all the earlier steps and not from counters.
-pub spec fn step_after(machine: Machine, history: [Step], has_work: [Bool]) -> Step {
-  is_dirty = cleanup_due(history, machine.longest_switch) > 0
+pub spec fn step_after(machine: Machine, switch: Ticks, history: [Step], has_work: [Bool]) -> Step {
+  is_dirty = cleanup_due(history, switch) > 0
   first =
     range_list(0, machine.tasks.size).find_where(id => is_ready(machine, history, has_work, id))
   if first is some(id) {

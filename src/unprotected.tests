@@ -1,7 +1,7 @@
 import ./samples { confidential, letter, ordinary, work_at }
 
 fn schedule(machine: Machine, work: [Str], ticks: Int) -> Text {
-  var processor = Processor(machine), letters = ""
+  var processor = Processor(machine, machine.longest_switch), letters = ""
   for now in 0..ticks {
     letters.push_char(letter(tick(edit processor, work_at(work, now))))
   }

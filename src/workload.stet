@@ -1,5 +1,5 @@
 // The private side of a run: the jobs that confidential tasks get, and how much of them is left.
-import ./machine { Length, TaskId, Ticks }
+import ./machine { Length, Machine, TaskId, Ticks }
 
 // `work` ticks of work arrive for a task at tick `at`, and again after each `interval` if it has
 // one. `within` sets a deadline for each arrival, which no scheduler looks at.
@@ -12,7 +12,10 @@ pub data Job {
 }
 
 // What the council does in a run. All of it is secret.
-pub data Activity { jobs: List<Job> = [] }
+pub data Activity { jobs: List<Job> = [], switch: Ticks? = none }
+
+// The most cleanup that this activity's work can leave.
+pub fn Activity.switch_on(self, machine: Machine) -> Ticks { @switch else machine.longest_switch }
 
 data Arrival { due: Int, job: Job }
 
