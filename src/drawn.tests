@@ -19,7 +19,13 @@ type DrawnTasks = List<DrawnTask> where it.size <= 5
 
 pub type Which = first | second
 
-pub type Drawn { tasks: DrawnTasks, longest_switch: Switch, pub ticks: RunLength }
+pub type Drawn {
+  tasks: DrawnTasks,
+  longest_switch: Switch,
+  first_switch: Switch?,
+  second_switch: Switch?,
+  pub ticks: RunLength,
+}
 
 pub fn Drawn.machine(self) -> Machine {
   tasks = @tasks.map(task => {
@@ -45,7 +51,8 @@ pub fn Drawn.activity(self, which: Which) -> Activity {
     }
   }
 
-  Activity { jobs }
+  switch = if which == :first { @first_switch } else { @second_switch }
+  Activity { jobs, switch: switch.map(ticks => ticks % (@longest_switch + 1)) }
 }
 
 // The scenario file. Its tasks are named t0, t1 and so on, and its activities first and second.
@@ -56,8 +63,11 @@ pub fn Drawn.file(self) -> Text {
   }
 
   for which in Which.all {
-    file.add("activity {which.name}\n")
-    for job in @activity(which).jobs {
+    activity = @activity(which)
+    file.add("activity {which.name}")
+    if activity.switch is some(ticks) { file.add(" switch {ticks}") }
+    file.add("\n")
+    for job in activity.jobs {
       file.add("job t{job.task} at {job.at} work {job.work}")
       if job.interval is some(interval) { file.add(" every {interval}") }
       if job.within is some(limit) { file.add(" within {limit}") }

@@ -367,6 +367,138 @@ test "counts and the slowest job have commas, and the first miss doesn't" with s
   })
 }
 
+test "a shorter switch lets an ordinary task start sooner, but only without protection"
+    with scenarios {
+  plan = """
+    confidential ballots budget 4 period 12
+    ordinary payroll budget 3 period 12
+    activity light switch 1
+      job ballots at 0 work 4 every 12
+    activity heavy
+      job ballots at 0 work 4 every 12
+    activity clean switch 0
+      job ballots at 0 work 4 every 12
+    """
+  (above, below) = ("switch 3\n{plan}", "{plan}\nswitch 3")
+  with_tool(() => {
+    expect run_command("observe - light --ticks 24 --unprotected", input: above)
+      == CommandResult { stdout: "payroll 5-7\npayroll 17-19\n" }
+    expect run_command("observe - heavy --ticks 24 --unprotected", input: above)
+      == CommandResult { stdout: "payroll 7-9\npayroll 19-21\n" }
+    expect run_command("observe - clean --ticks 24 --unprotected", input: below)
+      == CommandResult { stdout: "payroll 4-6\npayroll 16-18\n" }
+    for activity in ["light", "heavy", "clean"] {
+      expect run_command("observe - {activity} --ticks 24", input: above)
+        == CommandResult { stdout: "payroll 7-9\npayroll 19-21\n" }
+    }
+  })
+}
+
+const late_minutes: Str = """
+  switch 3
+  ordinary mail budget 2 period 10
+  confidential minutes budget 3 period 10
+  activity light switch 1
+    job minutes at 6 work 3 every 10 within 4
+  activity heavy switch 3
+    job minutes at 6 work 3 every 10 within 4
+  activity holiday
+  """
+
+test "light work meets deadlines that heavy work misses" with scenarios {
+  light = """
+    task     run          jobs  done  missed  slowest
+    mail     unprotected     3     3       0        2
+    mail     protected       3     3       0        2
+    minutes  unprotected     3     3       0        3
+    minutes  protected       3     3       0        3
+
+    Without protection, no deadline is missed.
+    With protection, no deadline is missed.
+
+    """
+  heavy = """
+    task     run          jobs  done  missed  slowest
+    mail     unprotected     3     3       0        4
+    mail     protected       3     3       0        2
+    minutes  unprotected     3     3       0        3
+    minutes  protected       3     2       3        7
+
+    Without protection, no deadline is missed.
+    With protection, 3 deadlines are missed. First: minutes, arrived 6, due 10.
+
+    """
+  with_tool(() => {
+    expect run_command("deadlines - light --ticks 30", input: late_minutes)
+      == CommandResult { stdout: light }
+    expect run_command("deadlines - heavy --ticks 30", input: late_minutes)
+      == CommandResult { exit_code: 1, stdout: heavy }
+  })
+}
+
+test "compare gives each activity its own switch" with scenarios {
+  expected = """
+    Without protection, ordinary tasks see the same schedule and clock readings for 20 ticks.
+
+                           0         10
+    mail          holiday  ##........##........
+                  light    ##........##........
+    minutes       holiday  ....................
+                  light    ......ooo.......ooo.
+    (the kernel)  holiday  ....................
+                  light    .........~.........~
+
+    With protection, ordinary tasks see the same schedule and clock readings for 20 ticks.
+
+                           0         10
+    mail          holiday  ##........##........
+                  light    ##........##........
+    minutes       holiday  ....................
+                  light    ......ooo.......ooo.
+    (the kernel)  holiday  ....................
+                  light    .........~.........~
+
+    # ordinary task   o confidential task   ~ cleanup   = padding   . not running
+
+                                       unprotected  unprotected  protected  protected
+    Ticks spent on                         holiday        light    holiday      light
+      mail                                       4            4          4          4
+      minutes                                    0            6          0          6
+      cleanup for a switch                       0            2          0          2
+      padding for unused budget                  0            0          0          0
+      padding for a switch                       0            0          0          0
+      nothing ready                             16            8         16          8
+    Ticks spent waiting
+      mail                                       0            0          0          0
+      minutes                                    0            0          0          0
+    Ticks lost at the end of a period
+      ordinary work                              0            0          0          0
+
+    Privacy costs 0 idle ticks (0.0%) in holiday, and 0 idle ticks (0.0%) in light.
+
+    """
+  with_tool(() => {
+    expect run_command("compare - holiday light --ticks 20", input: late_minutes)
+      == CommandResult { stdout: expected }
+  })
+}
+
+test "a wrong switch is refused, even in an activity that isn't named" with scenarios {
+  plan = """
+    confidential ballots budget 2 period 6
+    activity holiday
+    activity vote switch 3
+      job ballots at 0 work 1
+    switch 2
+    """
+  with_tool(() => {
+    expect run_command("observe - holiday", input: plan)
+      == refusal("-: line 3: the activity's switch is longer than the scenario's")
+    expect run_command("observe - vote", input: "switch 2\nactivity vote switch\n")
+      == refusal("-: line 2: expected `activity NAME`, which may end with `switch TICKS`")
+  })
+}
+
 test "wrong input is explained, and exits with 2" with scenarios {
   with_tool(() => {
     expect run_command("observe missing vote") == refusal(`"missing": no such file or folder`)

@@ -5,6 +5,7 @@
 //     ordinary payroll budget 6 period 20
 //     activity vote
 //       job ballots at 0 work 4 every 20 within 15
+//     activity routine switch 1
 import ./machine { Kind, Length, Machine, Task, TaskId, Ticks }
 import ./workload { Activity, Job }
 
@@ -14,13 +15,14 @@ pub table Problem    | message: Str {
   unknown_line       | "expected switch, ordinary, confidential, activity or job"
   bad_switch         | "expected `switch TICKS`"
   bad_task           | "expected a name, and then `budget TICKS period TICKS`"
-  bad_activity       | "expected `activity NAME`"
+  bad_activity       | "expected `activity NAME`, which may end with `switch TICKS`"
   bad_job            | "expected `job TASK at TICK work TICKS`, which may end with `every TICKS`, `within TICKS` or both, in that order"
   bad_number         | "expected a whole number from 0 to 2^56"
   zero               | "a budget, a period, a job's work and its interval can't be 0"
   zero_deadline      | "a job can't be due within 0 ticks"
   bad_name           | "a name can't have control characters"
   budget_over_period | "the budget is longer than the period"
+  switch_too_long    | "the activity's switch is longer than the scenario's"
   second_switch      | "there's already a switch line"
   second_task        | "there's already a task with this name"
   second_activity    | "there's already an activity with this name"
@@ -38,22 +40,33 @@ pub fn Error.message(self) -> Text {
   }
 }
 
+// An activity's own switch. It's checked last, since the scenario's may stand below it.
+data OwnSwitch { line_number: Int, ticks: Ticks }
+
 // The lines that have been read so far.
 type Draft {
   longest_switch: Ticks? = none,
   tasks: List<Task> = [],
   task_ids: Map<Text, TaskId> = Map(),
   activities: Map<Text, Activity> = Map(),  // Jobs are added to the last one.
+  own_switches: List<OwnSwitch> = [],
 }
 
 pub fn parse(text: Str) -> Scenario {
   var draft = Draft {}
   for index, line in text.trim_prefix("\u{feff}").lines() {
+    line_number = index + 1
     (content, _comment) = line.cut('#')
-    draft.add_line(content.words().list()) catch problem { fail Error.bad_line(index + 1, problem) }
+    draft.add_line(content.words().list(), line_number) catch problem {
+      fail Error.bad_line(line_number, problem)
+    }
   }
 
   longest_switch = draft.longest_switch else fail Error.no_switch
+  for own in draft.own_switches {
+    if own.ticks > longest_switch { fail Error.bad_line(own.line_number, :switch_too_long) }
+  }
+
   Scenario {
     machine: Machine { tasks: draft.tasks, longest_switch },
     task_names: draft.task_ids.keys(),
@@ -61,13 +74,13 @@ pub fn parse(text: Str) -> Scenario {
   }
 }
 
-fn Draft.add_line(edit self, words: [Str]) {
+fn Draft.add_line(edit self, words: [Str], line_number: Int) {
   match words {
     [] => {}
     ["switch", ..] => @set_switch(words[1..])
     ["ordinary", ..] => @add_task(:ordinary, words[1..])
     ["confidential", ..] => @add_task(:confidential, words[1..])
-    ["activity", ..] => @add_activity(words[1..])
+    ["activity", ..] => @add_activity(words[1..], line_number)
     ["job", ..] => @add_job(words[1..])
     else => fail Problem.unknown_line
   }
@@ -90,12 +103,19 @@ fn Draft.add_task(edit self, kind: Kind, words: [Str]) {
   @tasks.push(task)
 }
 
-fn Draft.add_activity(edit self, words: [Str]) {
-  [name] = words else fail Problem.bad_activity
+fn Draft.add_activity(edit self, words: [Str], line_number: Int) {
+  [name, ..] = words else fail Problem.bad_activity
+  switch: Ticks? = match words[1..] {
+    [] => none
+    ["switch", ticks] => parse_ticks(ticks)
+    else => fail Problem.bad_activity
+  }
+
   check_name(name)
   if @activities.has(name) { fail Problem.second_activity }
 
-  @activities[name] = Activity {}
+  @activities[name] = Activity { switch }
+  if switch is some(ticks) { @own_switches.push(OwnSwitch { line_number, ticks }) }
 }
 
 fn Draft.add_job(edit self, words: [Str]) {

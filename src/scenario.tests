@@ -7,7 +7,7 @@ const sample: Str = """
   confidential wählen budget 5 period 20  # A comment can follow a line.
 
   activity nothing
-  activity vote
+  activity vote switch 1
     job wählen at 0 work 4 every 20
     job wählen at 7 work 1
   """
@@ -19,7 +19,8 @@ test "a scenario is read, whatever its line ends" {
     == Machine { tasks: [ordinary(2, 10), confidential(5, 20)], longest_switch: 2 }
   expect scenario.task_names == ["mail", "wählen"]
   expect scenario.activities.keys() == ["nothing", "vote"]
-  expect scenario.activities["nothing"].jobs.is_empty()
+  expect scenario.activities["nothing"] == Activity { jobs: [], switch: none }
+  expect scenario.activities["vote"].switch == 1
   expect scenario.activities["vote"].jobs
     == [Job { task: 1, at: 0, work: 4, interval: 20 }, Job { task: 1, at: 7, work: 1 }]
 }
@@ -75,6 +76,30 @@ test "a deadline is from 1 to 2^56, and comes last" {
   expect problem_with("{job} within 1 within 2") == :bad_job
 }
 
+test "an activity's switch is from 0 to the scenario's, and comes last" {
+  expect problem_with("activity x switch {each(0..=2)}") is none
+  expect problem_with("activity x switch {each(3, 1 << 56)}") == :switch_too_long
+  expect problem_with("activity x switch {each("-1", "1.5", "one")}") == :bad_number
+  expect problem_with("activity x switch {(1 << 56) + 1}") == :bad_number
+  expect problem_with("activity x switch") == :bad_activity
+  expect problem_with("activity x switch 1 switch 1") == :bad_activity
+  expect problem_with("activity switch 1") == :bad_activity
+}
+
+test "an activity may be named switch" {
+  expect parse("switch 2\nactivity switch").activities["switch"].switch is none
+  expect parse("switch 2\nactivity switch switch 0").activities["switch"].switch == 0
+}
+
+test "the first switch that's too long is blamed, wherever the scenario's stands" {
+  lines = "activity a switch 2\nactivity b switch 3\nactivity c switch 4"
+  expect parse("switch 2\n{lines}") fails :bad_line(3, :switch_too_long)
+  expect parse("{lines}\nswitch 2\nactivity d switch 5") fails :bad_line(2, :switch_too_long)
+  expect parse("{lines}\nswitch 4").activities["c"].switch == 4
+  expect parse(lines) fails :no_switch
+  expect parse("switch 2\n{lines}\ntask x") fails :bad_line(5, :unknown_line)
+}
+
 test "numbers go up to 2^56" {
   expect problem_with("job wählen at {1 << 56} work {1 << 56}") is none
   expect problem_with("job wählen at {(1 << 56) + 1} work 1") == :bad_number
@@ -91,5 +116,6 @@ test "a damaged scenario is refused, or is one that can be run" (position: u16, 
   expect scenario.task_names.size == tasks.size
   for _, activity in scenario.activities {
     expect activity.jobs.all(job => tasks[job.task].kind == :confidential)
+    expect activity.switch_on(scenario.machine) <= scenario.machine.longest_switch
   }
 }
