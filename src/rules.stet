@@ -20,6 +20,7 @@ pub spec fn Situation.permits(self, step: Step) -> Bool {
     and @delays_only_to_hide(step)
     and @holds_back_only_to_hide(step)
     and @cleans_up_first(step)
+    and @cleans_only_what_is_owed(step)
     and @names_padding(step)
     and @keeps_priorities(step)
 }
@@ -62,6 +63,11 @@ pub spec fn Situation.holds_back_only_to_hide(self, step: Step) -> Bool {
 // No tick is wasted while there's cleanup to do, since what's left could hold back work later.
 pub spec fn Situation.cleans_up_first(self, step: Step) -> Bool {
   step is not :padding | :idle or cleanup_due(@before, @switch) == 0
+}
+
+// Time that a shorter switch has saved is never passed off as cleanup.
+pub spec fn Situation.cleans_only_what_is_owed(self, step: Step) -> Bool {
+  step is not :cleanup or cleanup_due(@before, @switch) > 0
 }
 
 // A tick that's lost while any task is ready is reported as padding, and no other tick is.

@@ -1,6 +1,6 @@
 // One run of a machine: a scheduler, and the private activity that it's given.
 import ./machine { Machine, Ticks }
-import ./processor { Processor, Step, runs }
+import ./processor { Processor, Step, cleanup_due, runs }
 import ./protected { Kernel, busiest_step }
 import ./rules { Situation }
 import ./unprotected
@@ -15,10 +15,17 @@ pub type Run {
   pub readonly workload: Workload,
   pub readonly activity: ProofOnly<Activity>,
 }
-  claim @processor().switch == @activity.switch_on(@processor().machine)
   claim @workload.has_work
     == who_has_work(@processor().machine, @activity.jobs, @processor().history)
   claim holds_unfinished_work(@workload, @activity.jobs, @processor().history)
+
+  // The cleanup that's owed is never more than the activity's switch. If it gives none, it has the
+  // machine's.
+  claim if @activity.switch is some(own) {
+    @processor().switch == own and @processor().dirty <= own
+  } else {
+    @processor().switch == @processor().machine.longest_switch
+  }
 
   // Every step so far keeps its scheduler's rules, given the work that had arrived by then.
   claim every tick, step in @processor().history {
@@ -121,4 +128,17 @@ pub fn Run.tick(edit self) -> Step {
   @workload.admit(@scheduler.processor().now)
   prove holds_unfinished_work(@workload, @activity.jobs, start.history + [step])
   step
+}
+
+// **No overcharging.** Nobody waits through more cleanup at a stretch than the activity's switch.
+pub proof fn cleanup_is_brief(run: Run, from: Ticks, to: Ticks) {
+  spec history = run.processor().history
+  spec switch = run.activity.switch_on(run.processor().machine)
+
+  require from < to <= history.size, every tick in from..to { history[tick] == :cleanup }
+
+  claim to - from <= switch
+  claim cleanup_due(history[..to], switch) == cleanup_due(history[..from], switch) - (to - from)
+
+  if to - from > 1 { cleanup_is_brief(run, from, to - 1) }
 }

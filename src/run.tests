@@ -74,3 +74,13 @@ test "on any machine, there's an activity that protection costs nothing" (drawn:
   expect not steps.has(:padding)
   expect steps == steps_of(machine, :unprotected, Activity { jobs }, drawn.ticks)
 }
+
+test "no run cleans up for longer than its activity's switch" (drawn: Drawn) {
+  (machine, activity) = (drawn.machine(), drawn.activity(:first))
+  most = activity.switch else machine.longest_switch
+  for policy in Policy.all {
+    for stretch in steps_of(machine, policy, activity, drawn.ticks).chunks_by(step => step) {
+      if stretch[0] == :cleanup { expect stretch.size <= most }
+    }
+  }
+}
