@@ -72,3 +72,19 @@ test "each run's figures, and the differences between them, are the model's" (dr
     })
   }
 }
+
+test "one activity's switch changes no step or figure of the other" (drawn: Drawn) {
+  (machine, second) = (drawn.machine(), drawn.activity(:second))
+  var outcomes = List<(List<(Step, Step)>, Tally, Tally)>()
+  for switch in 0..=machine.longest_switch {
+    var steps = List<(Step, Step)>()
+    first = Activity { ..drawn.activity(:first), switch }
+    comparison = compare(machine, first, second, drawn.ticks, (_, open, hidden) => {
+      steps.push((open.1, hidden.1))
+    })
+
+    outcomes.push((steps, comparison.unprotected.second.tally, comparison.protected.second.tally))
+  }
+
+  for outcome in outcomes { expect outcome == outcomes[0] }
+}

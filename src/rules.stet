@@ -19,6 +19,7 @@ pub spec fn Situation.permits(self, step: Step) -> Bool {
     and @departs_only_to_hide(step)
     and @delays_only_to_hide(step)
     and @holds_back_only_to_hide(step)
+    and @works_only_in_spare_time(step)
     and @cleans_up_first(step)
     and @cleans_only_what_is_owed(step)
     and @names_padding(step)
@@ -56,6 +57,18 @@ pub spec fn Situation.delays_only_to_hide(self, step: Step) -> Bool {
 pub spec fn Situation.holds_back_only_to_hide(self, step: Step) -> Bool {
   if step is :confidential(_) or not @has_ready(:confidential) { return true }
   if step is :cleanup and is_ordinary_task_next(@machine, @before) { return true }
+  @is_too_late_to_work()
+}
+
+// And it always waits for those.
+pub spec fn Situation.works_only_in_spare_time(self, step: Step) -> Bool {
+  if step is not :confidential(_) { return true }
+  not @is_too_late_to_work()
+    and (cleanup_due(@before, @switch) == 0 or not is_ordinary_task_next(@machine, @before))
+}
+
+// An ordinary task is due before one more tick of work could be done and cleaned up.
+spec fn Situation.is_too_late_to_work(self) -> Bool {
   cleanup = min(cleanup_due(@before, @switch) + 1, @switch)
   any tick in @before.size..=@before.size + cleanup { busiest_step(@machine, tick) is :ordinary(_) }
 }

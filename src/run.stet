@@ -142,3 +142,38 @@ pub proof fn cleanup_is_brief(run: Run, from: Ticks, to: Ticks) {
 
   if to - from > 1 { cleanup_is_brief(run, from, to - 1) }
 }
+
+// **Independence.** The machine, the policy and the run's own activity settle every step. So no
+// other activity's switch can change one.
+pub proof fn depends_only_on_own_activity(a: Run, b: Run, ticks: Ticks) {
+  require b.simulates(a.processor().machine, a.policy(), a.activity)
+  require ticks <= a.processor().now, ticks <= b.processor().now
+  claim a.processor().history[..ticks] == b.processor().history[..ticks]
+
+  if ticks > 0 {
+    spec last = ticks - 1
+    spec history = a.processor().history
+    depends_only_on_own_activity(a, b, last)
+    rules_leave_no_choice(
+      a.policy(),
+      a.processor().machine,
+      a.activity,
+      history[..last],
+      history[last],
+      b.processor().history[last],
+    )
+  }
+}
+
+proof fn rules_leave_no_choice(
+  policy: Policy,
+  machine: Machine,
+  activity: Activity,
+  before: [Step],
+  a: Step,
+  b: Step,
+) {
+  require follows(policy, machine, activity, before, a)
+  require follows(policy, machine, activity, before, b)
+  claim a == b
+}
