@@ -52,10 +52,14 @@ activity quiet
 activity flood
   job ballots at 0 work $most every 1
   job ballots at $most work $most every $most
+activity lighter switch $((most - 1))
+  job ballots at 0 work 1000
 END
 
 "$PROGRAM" compare extreme quiet flood --ticks 100000 --width $most > out
 expect_text 'costs 99,999 idle ticks (100.0%) in quiet, and 0 idle ticks (0.0%) in flood.'
+"$PROGRAM" compare extreme flood lighter --ticks 100000 > out
+expect_text 'and 97,999 idle ticks (98.0%) in lighter.'
 
 # A miss exits with 1. The table's spacing has its own tests.
 deadlines() {
@@ -89,6 +93,21 @@ awk 'BEGIN {
 deadlines 1 many many --ticks 600000
 expect_text 'ballots protected 400,000 300,000 399,000 300,000'
 expect_text 'With protection, 399,000 deadlines are missed. First: ballots, arrived 1000, due 2000.'
+
+# Each activity has its own switch, and the scenario's comes last.
+awk 'BEGIN {
+  print "confidential ballots budget 3 period 10\nordinary payroll budget 2 period 10"
+  for (i = 0; i < 400000; i++) print "activity a" i, "switch", i, "\njob ballots at 0 work 3 every 10"
+  print "switch 399999"
+}' > switches
+
+timeout 60 "$PROGRAM" compare switches a1 a399999 --ticks 5000000 > out
+expect_text 'With protection, ordinary tasks see the same schedule and clock readings for 5,000,000'
+expect_text 'costs 1,000,000 idle ticks (20.0%) in a1, and 0 idle ticks (0.0%) in a399999.'
+
+sed '$s/.*/switch 200000/' switches > too-long
+deadlines 2 too-long a0 2> err
+grep -qF "line 400005: the activity's switch is longer" err
 
 # Reading this takes well under a second, unless a line costs more for the lines above it. Each
 # part of a line is very long once, and then each kind of line comes many times.
