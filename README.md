@@ -59,23 +59,47 @@ A scenario is a file like [examples/office.txt](examples/office.txt), or `-` for
 | `ordinary NAME budget 8 period 30` | A task that wants its whole budget in every period, and reads the clock in each tick that it gets. It loses what it hasn't had when the period ends. |
 | `confidential NAME budget 6 period 30` | A task that runs when it has jobs, for no more than its budget in each period. |
 | `activity NAME` | Starts a private activity, which is the jobs below it. |
+| `activity NAME switch 1` | The same, but its work leaves only up to this much cleanup. The number is from 0 to the scenario's `switch`, which may stand anywhere in the file. |
 | `job TASK at 0 work 5 every 30` | Work for a confidential task. Without `every`, it arrives once. |
 | `job TASK at 0 work 5 every 30 within 15` | The same, but each arrival is due 15 ticks later. Without `within`, a repeating job is due when it next arrives, and a single job is never due. It changes no schedule. |
 
 Tasks are listed from the highest priority to the lowest, and their first periods all start at tick 0.
 
+### A shorter switch
+The scenario's `switch` is the worst case. An activity whose work is lighter can give its own, as in [examples/light-work.txt](examples/light-work.txt):
+
+    switch 3
+
+    ordinary      mail     budget 2  period 10
+    confidential  minutes  budget 3  period 10
+
+    activity light switch 1
+      job minutes at 6 work 3 every 10 within 4
+
+    activity heavy
+      job minutes at 6 work 3 every 10 within 4
+
+With protection, light minutes can go on until a tick before mail's turn, and meet every deadline. Heavy ones have to stop sooner, and miss all 100:
+
+    tmp/hush deadlines examples/light-work.txt light
+    tmp/hush deadlines examples/light-work.txt heavy
+
+Without protection, an ordinary task that was waiting for the cleanup starts sooner. **With protection it doesn't,** since it could then tell light work from heavy. The time saved goes to confidential work, or is padded if a task is still waiting. So a lighter activity can show a higher cost of privacy.
+
 ## How it works
-The *busiest run* is what an unprotected scheduler would do if every confidential task always had work. It depends on nothing secret. The protected kernel (src/protected.stet) plays it a little ahead of time on a second set of counters, and gives ordinary tasks exactly the ticks that they have there. It fills the gaps with any confidential work that has budget and can be cleaned up in time, then with cleanup, and only then with padding. But once an ordinary task is next in line, with no budget left above it, its cleanup comes before any lower work, as it does without protection. That takes four counters for each task, and no allocation.
+The *busiest run* is what an unprotected scheduler would do if every confidential task always had work, with the scenario's `switch`. It depends on nothing secret. The protected kernel (src/protected.stet) plays it a little ahead of time on a second set of counters, and gives ordinary tasks exactly the ticks that they have there. It fills the gaps with any confidential work that has budget and can be cleaned up in time, then with cleanup, and only then with padding. But once an ordinary task is next in line, with no budget left above it, its cleanup comes before any lower work, as it does without protection. That takes four counters for each task, and no allocation.
 
 ## What's proved
 These hold for every machine, every private activity and every tick of the runs that the commands make.
 
 **The scheduler** (src/rules.stet, src/processor.stet and src/run.stet)
-- With protection, ordinary tasks run in the same ticks, and so read the same clock, whatever the confidential tasks do.
+- With protection, ordinary tasks run in the same ticks, and so read the same clock, whatever the confidential tasks do, and whatever the activity's switch.
 - No task runs for more than its budget in a period, and no ordinary task runs before the cleanup is done.
-- With protection, a run is the busiest run, and so has no padding, until a confidential task has no work for a tick that it gets there. So protection costs nothing if they're all busy all the time.
+- The cleanup that's owed is never more than the activity's switch, or the scenario's if it gives none. The kernel never cleans up for more ticks in a row than that.
+- The machine, the run's own activity and whether there's protection settle every step. So an activity's switch changes nothing in another's runs.
+- With protection, a run is the busiest run, and so has no padding, until a confidential task has no work for a tick that it gets there, or a shorter switch ends the cleanup early. So with the scenario's switch, protection costs nothing if they're all busy all the time.
 - With protection, a ready ordinary task waits through padding only in a tick that the busiest run spends on confidential work or its cleanup.
-- With protection, the confidential tasks that have work and budget are all kept waiting only if an ordinary task runs now, or is due before the cleanup could be over, or is next in line and the kernel is cleaning up for it. When one of them runs, it's the one with the highest priority.
+- With protection, the confidential tasks that have work and budget are all kept waiting exactly when an ordinary task runs now, or is due before the cleanup could be over, or is next in line and the kernel is cleaning up for it. When one of them runs, it's the one with the highest priority.
 - The protected kernel never idles while there's cleanup to do. It calls a tick padding exactly when it idles while a task is ready.
 - Without protection, each tick goes to the ready task with the highest priority, or to the cleanup that it's waiting for.
 - A confidential task has work exactly while its jobs have brought more than it has done. So no job is early, late or lost.
@@ -101,6 +125,7 @@ They start from a scenario and options that have been read, and end at the figur
 
 ### What's only tested
 - Reading scenarios and options, the exit codes, and all that's printed. That includes which figure goes in which cell, the percentages and the charts.
+- That an activity's switch is refused if it's longer than the scenario's.
 - That `within` changes no schedule.
 
 src/model.tests is a slow model of both schedulers, which shares no logic with them. On small generated scenarios, tests compare it with every step of a run (confidential work, cleanup and padding too), every figure, all that `observe` prints, the sentences, charts and table that `compare` prints, and the table, sentences and exit code of `deadlines`. The charts' rulers, and how the report is lined up, have fixed examples. test/large.sh runs the built program at large sizes.

@@ -43,6 +43,11 @@ expect_text out 'Privacy costs 272 idle ticks (27.2%) in holiday, and 34 idle ti
 expect_exit 1 "$PROGRAM" deadlines "$(dirname "$0")/../examples/falling-behind.txt" vote
 expect_text out 'ballots  protected     100    51      98      491'
 
+example="$(dirname "$0")/../examples/light-work.txt"
+expect_exit 0 "$PROGRAM" deadlines "$example" light
+expect_exit 1 "$PROGRAM" deadlines "$example" heavy
+expect_text out 'With protection, 100 deadlines are missed.'
+
 sed 's/work 2/work 2 within 1/' office > late
 expect_exit 1 "$PROGRAM" deadlines late vote
 expect_text out 'With protection, 1 deadline is missed. First: ballots, arrived 0, due 1.'
