@@ -84,7 +84,7 @@ With protection, light minutes can go on until a tick before mail's turn, and me
     tmp/hush deadlines examples/light-work.txt light
     tmp/hush deadlines examples/light-work.txt heavy
 
-Without protection, an ordinary task that was waiting for the cleanup starts sooner. **With protection it doesn't,** since it could then tell light work from heavy. The time saved goes to confidential work, or is padded if a task is still waiting. So a lighter activity can show a higher cost of privacy.
+Without protection, an ordinary task that was waiting for the cleanup starts sooner. **With protection it doesn't,** since it could then tell light work from heavy. The time saved goes to confidential work and its cleanup, or is padded if a task is still waiting. So a lighter activity can show a higher cost of privacy.
 
 ## How it works
 The *busiest run* is what an unprotected scheduler would do if every confidential task always had work, with the scenario's `switch`. It depends on nothing secret. The protected kernel (src/protected.stet) plays it a little ahead of time on a second set of counters, and gives ordinary tasks exactly the ticks that they have there. It fills the gaps with any confidential work that has budget and can be cleaned up in time, then with cleanup, and only then with padding. But once an ordinary task is next in line, with no budget left above it, its cleanup comes before any lower work, as it does without protection. That takes four counters for each task, and no allocation.
@@ -95,14 +95,17 @@ These hold for every machine, every private activity and every tick of the runs 
 **The scheduler** (src/rules.stet, src/processor.stet and src/run.stet)
 - With protection, ordinary tasks run in the same ticks, and so read the same clock, whatever the confidential tasks do, and whatever the activity's switch.
 - No task runs for more than its budget in a period, and no ordinary task runs before the cleanup is done.
-- The cleanup that's owed is never more than the activity's switch, or the scenario's if it gives none. The kernel never cleans up for more ticks in a row than that.
-- The machine, the run's own activity and whether there's protection settle every step. So an activity's switch changes nothing in another's runs.
-- With protection, a run is the busiest run, and so has no padding, until a confidential task has no work for a tick that it gets there, or a shorter switch ends the cleanup early. So with the scenario's switch, protection costs nothing if they're all busy all the time.
+- The cleanup that's owed is never more than the activity's switch, or the scenario's if it gives none. The kernel never cleans up for more ticks in a row than that, though it may have to clean up again after more work.
+- A run depends only on the machine, its own activity and whether there's protection. So one activity's switch changes nothing in another's runs.
+- Nothing is padded until there's something to hide. A protected run is the same as the busiest run until a confidential task has no work in its turn, or a shorter switch ends a cleanup early. So protection costs nothing if the confidential tasks are always busy, and the activity has the scenario's switch.
 - With protection, a ready ordinary task waits through padding only in a tick that the busiest run spends on confidential work or its cleanup.
-- With protection, the confidential tasks that have work and budget are all kept waiting exactly when an ordinary task runs now, or is due before the cleanup could be over, or is next in line and the kernel is cleaning up for it. When one of them runs, it's the one with the highest priority.
+- With protection, each tick goes to the highest confidential task that has work and budget, except in three cases, when none of them runs:
+  - An ordinary task has this tick.
+  - An ordinary task's turn would come before the work could be cleaned up.
+  - Cleanup is owed, and the highest task with budget left is an ordinary one, even if its turn is still far off.
 - The protected kernel never idles while there's cleanup to do. It calls a tick padding exactly when it idles while a task is ready.
 - Without protection, each tick goes to the ready task with the highest priority, or to the cleanup that it's waiting for.
-- A confidential task has work exactly while its jobs have brought more than it has done. So no job is early, late or lost.
+- Each job's work reaches its task at the tick when it arrives, and stays until it's done. None is lost or made up.
 
 **`compare`** (src/pair.stet, src/tally.stet and src/main.stet)
 - It runs the scenario's machine and the two activities that were named, with and without protection, for the ticks that were asked for.
@@ -111,20 +114,24 @@ These hold for every machine, every private activity and every tick of the runs 
 
 **`observe`** (src/readings.stet and src/main.stet)
 - It runs the scenario's machine and the activity that was named, for the ticks that were asked for, with protection unless that's turned off.
-- Unless the output fails, the stretches that it finds cover exactly the ticks that each ordinary task ran in. They come in order, and none is split or repeated.
+- Unless the output fails, it finds every stretch of ticks that an ordinary task ran for, and no others. They come in order, and none is split or repeated.
 
 **`deadlines`** (src/queue.stet, src/ledger.stet, src/score.stet, src/deadlines.stet and src/main.stet)
 - It runs the scenario's machine and the activity that was named, with and without protection, for the ticks and shifts that were asked for. The runs are made by the same code as `compare`'s.
-- Each job that arrives in a run is counted once, with its due time and the tick at which it was done. It counts as missed exactly when it was. Each task's four figures are exact, and so is its first miss.
+- Each job that arrives in a run is counted once, with its due time and the tick at which it was done. It counts as missed exactly when it was. Each task's `jobs`, `done`, `missed` and `slowest` are exact, and so is its first miss.
 - No job counts as done because of work from before it arrived.
-- With protection, an ordinary task's four figures are the same whatever the activity.
-- Its verdict, which chooses between exit codes 0 and 1, is that all deadlines are met exactly when no job was missed with protection.
+- With protection, an ordinary task's `jobs`, `done`, `missed` and `slowest` are the same whatever the activity.
+- It gives the all-clear exactly when no job was missed with protection. That covers only the ticks and shifts that were run, so a job that's due after the last tick is never a miss.
 
 ### Where the proofs stop
-They start from a scenario and options that have been read, and end at the figures and stretches that are ready for printing. Handing a stretch over is only tested. They're about simulated ticks, and say nothing about the timing of real hardware. They don't rule out a panic: indexes and overflow are checked at run time where they aren't proved. They take Stet's standard library, such as its heap, as correct.
+**They don't promise that a task gets its budget, or that a job is done in time.** Protection can make a task miss its deadlines, and so can a shorter switch, even where the scenario's switch misses none. Run `deadlines` on each activity as it really is. [REVIEWS.md](REVIEWS.md) has examples.
+
+What's kept secret is when the confidential tasks have work, how much, and the activity's switch. Their priorities, budgets and periods, and the scenario's switch, do show in the ordinary tasks' schedule. Confidential tasks aren't hidden from each other.
+
+The proofs start once the scenario and options have been read, and end before anything is printed. They're about simulated ticks, and say nothing about the timing of real hardware. They don't rule out a panic: indexes and overflow are checked at run time where they aren't proved. They take Stet's standard library, such as its heap, as correct.
 
 ### What's only tested
-- Reading scenarios and options, the exit codes, and all that's printed. That includes which figure goes in which cell, the percentages and the charts.
+- Reading scenarios and options, the exit codes, and all that's printed. That includes which figure goes in which cell, the percentages, the charts, and that each stretch that `observe` finds gets its line.
 - That an activity's switch is refused if it's longer than the scenario's.
 - That `within` changes no schedule.
 
