@@ -55,3 +55,56 @@ With protection, the top task misses 40 deadlines. Take `switch 4` off, and none
 ### Harmless
 - If one activity's switch is too large, and a later one's is over 2^56, the message gives the later line.
 - NOTES.md says that lower work gets at most every second tick of the saved time. With `switch 0` it can get every tick.
+
+## 2027-01-07, at f747dc8
+**No bug found.** This review looked where the one above didn't. It adds four gaps for the owner, numbered on from its five.
+
+### What I tried
+- A new model, on 2,500 scenarios with up to nine tasks, periods up to 400, switches up to 100 and repeated job lines. It agreed on the cost of privacy, and on the charts and their rulers for any `--from` and `--width`. Taking `within` off and moving the `switch` line changed nothing in `compare`.
+- On 500 of them, up to 25 shifts gave the same table, first misses and exit code as the shifted runs made one by one.
+- A search of 330,000 small scenarios on that model, for harm that the rules allow. I ran each example below through the program.
+- The example office cut short at every byte, and 6,000 copies of it with words swapped or numbers near 2^56. Nothing panicked. Also the same file twice, UTF-16, Latin-1, odd file names, and odd spellings of options and numbers.
+- A terminal as input, slow pipes that don't block, closed input and output, a limit on the output file's size, and signals during a run. Lost output always gave 3.
+
+### For the owner to decide
+Each follows from a rule in NOTES.md. The worst is first.
+
+**6. `compare` can say that privacy costs nothing, when protection makes a task fall ever further behind.**
+
+    switch 3
+    ordinary mail budget 3 period 8
+    confidential minutes budget 3 period 6
+    activity routine
+      job minutes at 0 work 2 every 6
+
+`compare - routine routine` ends with "Privacy costs 0 idle ticks (0.0%)". But the minutes miss 159 of 166 deadlines with protection, and none without. The time goes to more cleanup, which isn't idle. Unlike gaps 1 and 4, this needs no shorter switch and no second confidential task. Should the last line also say how much less work was done?
+
+**7. `--shifts` moves all the jobs together, so it can't find a miss that comes from one task's jobs moving against another's.**
+
+    switch 2
+    confidential ballots budget 1 period 5
+    ordinary payroll budget 3 period 10
+    confidential minutes budget 1 period 10
+    activity vote
+      job ballots at 0 work 1 every 5
+      job minutes at 0 work 1 every 10
+
+`deadlines - vote --shifts 10` covers a whole period, and gives the all-clear. Change the minutes alone to `at 9`, and the ballots miss 198 of 200 deadlines with protection. That's gap 4, which `deadlines` is meant to catch. Of 7,746 small scenarios that passed every shift, 74 failed when one line moved. Should README.md warn of it, or each line get its own shift?
+
+**8. Protection can take away all that a shorter switch gains for confidential work.**
+
+    switch 2
+    ordinary mail budget 1 period 5
+    confidential ballots budget 2 period 5
+    confidential minutes budget 1 period 10
+    activity light switch 1
+      job ballots at 0 work 2 every 5
+      job minutes at 0 work 1 every 10
+
+Without protection, no deadline is missed. With it, the minutes never run after tick 14, and miss 98 of 100, while 19.9% of the ticks are padding. Each tick saved is too short for both work and its cleanup. I'd keep this, for the same reason as gap 2.
+
+**9. A confidential task can run for twice its budget without a break.** With `switch 1`, `confidential ballots budget 3 period 10` and `job ballots at 7 work 6`, it runs from tick 7 to 12, three ticks in each period. That keeps rule 2, and with protection it delays no ordinary task. It matters only if SPEC.md's "never exceeds its declared budget" means in any ten ticks in a row.
+
+### Harmless
+- A CR with no LF doesn't end a line, so a comment that ends with one hides the next line too, without warning. A file with only such line ends is refused.
+- Each shift takes time for every job line, even one that never arrives, which README.md doesn't say. With 100,000 lines, 1,000 shifts take 2 seconds.
