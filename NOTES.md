@@ -1,8 +1,7 @@
 # Notes
 
 ## Open questions about the spec
-- The ticket for an activity's `switch` says that a task that was waiting for cleanup starts sooner, with protection too. An ordinary task that did so could tell light work from heavy, against rules 1 and 8. So with protection, ordinary tasks keep the ticks that the scenario's `switch` gives them, and the time saved goes to confidential work, or is padded. Is that what the owner wants? Ordinary tasks can only gain if the scenario's `switch`, which is public, is lowered.
-- Rule 3 used to say that nothing is padded whenever the confidential tasks are all busy all the time. With a shorter switch, that can't hold along with rules 1 and 9: the cleanup is over early, the ordinary task mustn't start, and there may be no budget left to fill the gap. So an activity with a shorter switch counts as less than fully busy, and those ticks are reported as padding for a switch, which SPEC.md allows. Is that reading right?
+None.
 
 ## Rules that must always hold
 1. Ordinary tasks run in the same ticks, and so read the same clock, whatever the confidential tasks do.
