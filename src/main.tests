@@ -287,6 +287,7 @@ test "jobs are worked on in order of arrival, whenever they're due" with scenari
 
     Without protection, 2 deadlines are missed. First: ballots, arrived 1, due 7.
     With protection, 2 deadlines are missed. First: ballots, arrived 1, due 7.
+    The run is too short: it takes 12 ticks to reach every first deadline.
 
     """
   with_tool(() => {
@@ -364,6 +365,76 @@ test "counts and the slowest job have commas, and the first miss doesn't" with s
   with_tool(() => {
     expect run_command("deadlines - vote --ticks 4000 --shifts 2", input: plan)
       == CommandResult { exit_code: 1, stdout: expected }
+  })
+}
+
+test "deadlines gives no all-clear to a job that's due after the run" with scenarios {
+  plan = """
+    switch 1
+    confidential ballots budget 1 period 2000
+    activity vote
+      job ballots at 0 work 50 every 2000
+    """
+  expected = """
+    task     run          jobs  done  missed  slowest
+    ballots  unprotected     1     0       0        -
+    ballots  protected       1     0       0        -
+
+    Without protection, no deadline is missed.
+    With protection, no deadline is missed.
+    The run is too short: it takes 2,000 ticks to reach every first deadline.
+
+    """
+  with_tool(() => {
+    expect run_command("deadlines - vote", input: plan)
+      == CommandResult { exit_code: 4, stdout: expected }
+    expect run_command("deadlines - vote --ticks 2000", input: plan).exit_code == 1
+  })
+}
+
+test "a run has to reach each ordinary period, and the named activity's jobs in the last shift"
+    with scenarios {
+  plan = """
+    switch 1
+    confidential ballots budget 2 period 6
+    ordinary payroll budget 2 period 12
+    activity vote
+      job ballots at 0 work 1 every 6 within 11
+      job ballots at 500 work 1
+    activity election
+      job ballots at 900 work 1 within 5
+    """
+  shifted = """
+    task     run          jobs  done  missed  slowest
+    ballots  unprotected     6     6       0        1
+    ballots  protected       6     6       0        4
+    payroll  unprotected     3     3       0        4
+    payroll  protected       3     3       0        5
+
+    Without protection, no deadline is missed.
+    With protection, no deadline is missed.
+    The run is too short: it takes 13 ticks to reach every first deadline.
+
+    """
+  cut_short = """
+    task     run          jobs  done  missed  slowest
+    ballots  unprotected     2     2       0        1
+    ballots  protected       2     2       0        1
+    payroll  unprotected     1     1       0        4
+    payroll  protected       1     1       0        5
+
+    Without protection, no deadline is missed.
+    With protection, no deadline is missed.
+    The run is too short: it takes 12 ticks to reach every first deadline.
+
+    """
+  with_tool(() => {
+    expect run_command("deadlines - vote --ticks 12 --shifts 3", input: plan)
+      == CommandResult { exit_code: 4, stdout: shifted }
+    expect run_command("deadlines - vote --ticks 11", input: plan)
+      == CommandResult { exit_code: 4, stdout: cut_short }
+    expect run_command("deadlines - vote --ticks 13 --shifts 3", input: plan).exit_code == 0
+    expect run_command("deadlines - vote --ticks 12", input: plan).exit_code == 0
   })
 }
 
