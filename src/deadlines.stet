@@ -6,7 +6,7 @@ import ./ledger {
 }
 import ./machine { Kind, Machine, Task, TaskId, Ticks }
 import ./processor { Step, runs, used_this_period }
-import ./queue { Arrival, arrivals_at, arrivals_before, arrives }
+import ./queue { Arrival, arrival_of, arrivals_at, arrivals_before, arrives }
 import ./run { Policy, Run, work_done }
 import ./score { Outcome, Score }
 import ./workload { Activity, Job, arrived_by, work_from }
@@ -201,6 +201,22 @@ fn add_each(edit totals: [Score], scores: [Score]) {
   }
 
   for id, score in scores { totals[id].add(score) }
+}
+
+// A run this long lasts until each ordinary task's first period is over, and until each job line's
+// first arrival is due in the last shift.
+pub spec fn reaches_first_deadlines(
+  machine: Machine,
+  activity: Activity,
+  ticks: Int,
+  shifts: Int,
+) -> Bool {
+  (every task in machine.tasks {
+    if task.kind == :ordinary { task.period <= ticks }
+  })
+    and every line in activity.jobs {
+      if arrival_of(line, line.at).due is some(due) { due + shifts - 1 <= ticks }
+    }
 }
 
 // **Secrecy.** With protection, an ordinary task's row is the same for any two activities.

@@ -127,6 +127,12 @@ fn check_deadlines(loaded: Scenario, activity: Str, options: Deadlines) -> Bool 
     }
   }
 
+  // Nor does it give the all-clear if the run was too short to tell.
+  claim if succeeds and result {
+    loaded.activities.get(activity) is some(named)
+      and deadlines.reaches_first_deadlines(loaded.machine, named, options.ticks, options.shifts)
+  }
+
   chosen = activity_named(loaded, activity)
   unprotected =
     deadlines.measure(loaded.machine, :unprotected, chosen, options.ticks, options.shifts)

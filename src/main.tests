@@ -787,11 +787,27 @@ test "compare's sentences give the model's differences and costs" (drawn: Drawn)
 
 type Shifts = Int where 1 <= it <= 4
 
+fn shifted_activity(drawn: Drawn, shift: Int) -> Activity {
+  var activity = drawn.activity(:first)
+  for edit job in activity.jobs { job.at += shift }
+  activity
+}
+
+// Lengthens the run until no shift leaves a task or a job line unjudged.
+fn model_ticks_needed(drawn: Drawn, shifts: Shifts) -> Int {
+  var ticks: Int = drawn.ticks
+  for shift in 0..shifts {
+    jobs = shifted_activity(drawn, shift).jobs
+    while not model.judges_everything(drawn.machine(), jobs, ticks) { ticks += 1 }
+  }
+
+  ticks
+}
+
 // The jobs of each shift's run.
 fn model_runs(drawn: Drawn, policy: Policy, shifts: Shifts) -> List<List<Fate>> {
   List.filled_by(shifts, shift => {
-    var activity = drawn.activity(:first)
-    for edit job in activity.jobs { job.at += shift }
+    activity = shifted_activity(drawn, shift)
     steps = model.steps_of(drawn.machine(), policy, activity, drawn.ticks)
     model.fates(drawn.machine(), activity.jobs, steps)
   })
@@ -827,11 +843,17 @@ test "deadlines prints the model's table and sentences" (drawn: Drawn, shifts: S
 
   expected.add("\nWithout protection, {model_misses(open, drawn.ticks)}")
   expected.add("\nWith protection, {model_misses(hidden, drawn.ticks)}")
+  needed = model_ticks_needed(drawn, shifts)
+  if needed > drawn.ticks {
+    expected.add("\nThe run is too short: it takes {needed} ticks to reach every first deadline.")
+  }
+
   is_late = hidden.any(fates => fates.any(fate => fate.is_missed(drawn.ticks)))
+  exit_code = if is_late { 1 } else if needed > drawn.ticks { 4 } else { 0 }
   with_tool(() => {
     command = "deadlines - first --ticks {drawn.ticks} --shifts {shifts}"
     ended = run_command(command, input: drawn.file())
     expect squeezed(ended.stdout) == expected
-    expect ended.exit_code == Int(is_late) and ended.stderr == ""
+    expect ended.exit_code == exit_code and ended.stderr == ""
   })
 }

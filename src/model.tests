@@ -223,3 +223,19 @@ pub fn first_miss(fates: [Fate], ticks: Int) -> Fate? {
   missed = fates.filter(fate => fate.is_missed(ticks))
   missed.sorted_by(fate => (fate.due else 0, fate.task, fate.arrived)).first()
 }
+
+// Whether a run this long judges a job of each ordinary task, and of each line that's ever due.
+pub fn judges_everything(machine: Machine, jobs: [Job], ticks: Int) -> Bool {
+  for id, task in machine.tasks {
+    if task.kind == :ordinary and not judges_a_job(machine, [], id, ticks) { return false }
+  }
+
+  ever_due = jobs.filter(job => job.within is not none or job.interval is not none)
+  ever_due.all(job => judges_a_job(machine, [job], job.task, ticks))
+}
+
+// If nothing ran at all, the task would be seen to miss a deadline.
+fn judges_a_job(machine: Machine, jobs: [Job], id: TaskId, ticks: Int) -> Bool {
+  neglected = fates(machine, jobs, List.filled(ticks, Step.idle))
+  neglected.any(fate => fate.task == id and fate.is_missed(ticks))
+}
