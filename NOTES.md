@@ -14,6 +14,7 @@ None.
 8. With protection, an ordinary task's row in `deadlines` is the same whatever the activity.
 9. In a run of an activity, the cleanup that's owed is never more than that activity's switch.
 10. An activity's switch changes nothing in the runs of any other activity.
+11. `deadlines` exits with 0 only if no deadline is missed with protection, and the run reaches every first deadline.
 
 ## Other rules
 - With protection, a lower confidential task may cost a higher one its budget, again and again. Lower work that arrives just before the higher task's turn leaves cleanup, and the higher task then has no time to run before the next ordinary tick.
@@ -42,5 +43,6 @@ None.
 - A run of N ticks has the jobs that arrive before N. One is missed if it's due at or before N, and wasn't done at or before its due time.
 - `--shifts S` adds up S fresh runs, in which confidential jobs arrive 0 to S − 1 ticks later than written. Periods don't move.
 - The first miss is in the lowest shift that has one. There it's the one that's due earliest, then the higher task's, then the one that arrived earlier.
-- `deadlines` exits with 1 if a deadline is missed with protection. Lost output still gives 3, whatever was missed.
+- `deadlines` exits with 1 if a deadline is missed with protection, and otherwise with 4 if the run is too short. Lost output gives 3 in place of either.
+- The latest first deadline is given exactly, even if it's above 2^56, which no run can reach.
 - Longer runs and more shifts need no more memory, even when unfinished jobs pile up.

@@ -48,7 +48,11 @@ A table shows where each run's time went, and how long each task waited. `--tick
 
 Each arrival of a job line is one job, and so is each period of an ordinary task. A job is missed if it's due by the end of the run, and wasn't done by its due time. `done` includes late jobs, and `slowest` is the longest that a done job took. A few ticks can decide a miss, so `--shifts S` adds up S runs, in which the confidential jobs arrive 0 to S − 1 ticks later than written.
 
-The exit code is 0 after a report, or 1 if `deadlines` finds a miss with protection. It's 2 for a wrong option or scenario, and 3 if the report couldn't all be written. With four tasks, `compare` gets through about ten million ticks a second. Each tick takes time for each task, and for each job that arrives in it. `deadlines` takes that time again for each shift. A longer run needs no more memory, and nor do more shifts or jobs that pile up, but a wider chart does: about 80 bytes a tick with four tasks. A report is built in memory, and each of its rows is padded to the longest name.
+A job that's due after the run can't be judged. So a run has to reach every *first deadline*: the end of each ordinary task's first period, and the due time of each job line's first arrival in the last shift. All of the named activity's lines count, even those that arrive after the run, unless they're never due. If the latest is greater than `--ticks`, a last line gives it:
+
+    The run is too short: it takes 2,000 ticks to reach every first deadline.
+
+The exit code is 0 after a report, unless `deadlines` finds a miss with protection, which gives 1, or finds none in a run that's too short, which gives 4. It's 2 for a wrong option or scenario, and 3 if the report couldn't all be written. With four tasks, `compare` gets through about ten million ticks a second. Each tick takes time for each task, and for each job that arrives in it. `deadlines` takes that time again for each shift. A longer run needs no more memory, and nor do more shifts or jobs that pile up, but a wider chart does: about 80 bytes a tick with four tasks. A report is built in memory, and each of its rows is padded to the longest name.
 
 ## Scenarios
 A scenario is a file like [examples/office.txt](examples/office.txt), or `-` for standard input. Times are whole ticks, up to 2^56, and `#` starts a comment.
@@ -121,7 +125,8 @@ These hold for every machine, every private activity and every tick of the runs 
 - Each job that arrives in a run is counted once, with its due time and the tick at which it was done. It counts as missed exactly when it was. Each task's `jobs`, `done`, `missed` and `slowest` are exact, and so is its first miss.
 - No job counts as done because of work from before it arrived.
 - With protection, an ordinary task's `jobs`, `done`, `missed` and `slowest` are the same whatever the activity.
-- It gives the all-clear exactly when no job was missed with protection. That covers only the ticks and shifts that were run, so a job that's due after the last tick is never a miss.
+- It gives the all-clear exactly when no job was missed with protection, and the run reaches every first deadline. That covers only the ticks and shifts that were run, so a later arrival that's due after the last tick is never a miss.
+- If the run is too short, the length that it asks for is the shortest that reaches every first deadline.
 
 ### Where the proofs stop
 **They don't promise that a task gets its budget, or that a job is done in time.** Protection can make a task miss its deadlines, and so can a shorter switch, even where the scenario's switch misses none. Run `deadlines` on each activity as it really is. [REVIEWS.md](REVIEWS.md) has examples.

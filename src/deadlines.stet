@@ -4,7 +4,7 @@ part proofs/deadlines
 import ./ledger {
   Ledger, Subject, are_periods, has_open_period, is_due, outcomes_of, ticks_for, work_of,
 }
-import ./machine { Kind, Machine, Task, TaskId, Ticks }
+import ./machine { Kind, Length, Machine, Task, TaskId, Ticks }
 import ./processor { Step, runs, used_this_period }
 import ./queue { Arrival, arrival_of, arrivals_at, arrivals_before, arrives }
 import ./run { Policy, Run, work_done }
@@ -217,6 +217,28 @@ pub spec fn reaches_first_deadlines(
     and every line in activity.jobs {
       if arrival_of(line, line.at).due is some(due) { due + shifts - 1 <= ticks }
     }
+}
+
+// The latest first deadline, if a run of `ticks` ends before it.
+pub fn ticks_needed(machine: Machine, activity: Activity, ticks: Ticks, shifts: Length) -> Int? {
+  claim (result is none) == reaches_first_deadlines(machine, activity, ticks, shifts)
+  claim if result is some(needed) {
+    reaches_first_deadlines(machine, activity, needed, shifts)
+      and not reaches_first_deadlines(machine, activity, needed - 1, shifts)
+  }
+
+  var latest = 0
+  for task in machine.tasks {
+    if task.kind == :ordinary { latest = max(latest, task.period) }
+  }
+
+  // This can't use `shifted`, which leaves out the lines that no run could reach.
+  for line in activity.jobs {
+    allowed = line.time_allowed() else continue
+    latest = max(latest, line.at + shifts - 1 + allowed)
+  }
+
+  if latest > ticks { latest } else { none }
 }
 
 // **Secrecy.** With protection, an ordinary task's row is the same for any two activities.

@@ -46,3 +46,9 @@ test "a job that's shifted out of the run isn't counted, however late it was wri
   expect figures(measure(machine, each(Policy.all), Activity { jobs }, 3, shifts: 5).scores[0])
     == (2, 2, 0, 1)
 }
+
+test "a first deadline counts even if no run could be long enough to reach it" {
+  machine = Machine { tasks: [confidential(1, 1)], longest_switch: 0 }
+  jobs = [Job { task: 0, at: 1 << 56, work: 1, within: 1 << 56 }]
+  expect ticks_needed(machine, Activity { jobs }, 1 << 56, shifts: 1 << 56) == 3 * (1 << 56) - 1
+}

@@ -3,7 +3,7 @@ import cli
 import io
 import system
 import ./chart { Excerpt, Names }
-import ./deadlines
+import ./deadlines { reaches_first_deadlines }
 import ./machine { Length, Ticks }
 import ./pair
 import ./readings
@@ -109,37 +109,43 @@ fn observe(loaded: Scenario, activity: Str, options: Observe) {
   })
 }
 
-// Returns whether every deadline is met with protection.
-fn check_deadlines(loaded: Scenario, activity: Str, options: Deadlines) -> Bool {
+// Returns the exit code.
+fn check_deadlines(loaded: Scenario, activity: Str, options: Deadlines) -> u8 {
   // The report is of the scenario's machine and the activity that was named, under each policy.
-  claim before scoreboard.render(open, hidden, names, shifts) {
+  claim before scoreboard.render(open, hidden, names, shifts, ticks_needed) {
     names == loaded.task_names
       and shifts == options.shifts
       and loaded.activities.get(activity) is some(named)
       and open.is_of(loaded.machine, :unprotected, named, options.ticks, shifts)
       and hidden.is_of(loaded.machine, :protected, named, options.ticks, shifts)
+      and ticks_needed == deadlines.ticks_needed(loaded.machine, named, options.ticks, shifts)
   }
 
   // It never gives the all-clear if a job missed its deadline with protection, nor a false alarm.
   claim if succeeds {
-    any scoreboard.render(_, hidden, _, _) returned _ {
-      result == every score in hidden.scores { not score.outcomes.any(was_missed) }
+    any scoreboard.render(_, hidden, _, _, _) returned _ {
+      (result != 1) == every score in hidden.scores { not score.outcomes.any(was_missed) }
     }
   }
 
-  // Nor does it give the all-clear if the run was too short to tell.
-  claim if succeeds and result {
+  // With no miss, it gives the all-clear just if the run was long enough to tell.
+  claim if succeeds and result != 1 {
     loaded.activities.get(activity) is some(named)
-      and deadlines.reaches_first_deadlines(loaded.machine, named, options.ticks, options.shifts)
+      and if reaches_first_deadlines(loaded.machine, named, options.ticks, options.shifts) {
+        result == 0
+      } else {
+        result == 4
+      }
   }
 
   chosen = activity_named(loaded, activity)
   unprotected =
     deadlines.measure(loaded.machine, :unprotected, chosen, options.ticks, options.shifts)
   protected = deadlines.measure(loaded.machine, :protected, chosen, options.ticks, options.shifts)
-  text = scoreboard.render(unprotected, protected, loaded.task_names, options.shifts)
+  needed = deadlines.ticks_needed(loaded.machine, chosen, options.ticks, options.shifts)
+  text = scoreboard.render(unprotected, protected, loaded.task_names, options.shifts, needed)
   io.with_stdout(add => add(text))
-  Score.total(protected.scores).missed == 0
+  if Score.total(protected.scores).missed > 0 { 1 } else if needed is none { 0 } else { 4 }
 }
 
 // Returns the exit code.
@@ -147,9 +153,7 @@ fn execute(command: Command) -> u8 {
   match command {
     :compare(file, first, second, options) => compare(load(file), first, second, options)
     :observe(file, activity, options) => observe(load(file), activity, options)
-    :deadlines(file, activity, options) => {
-      if not check_deadlines(load(file), activity, options) { return 1 }
-    }
+    :deadlines(file, activity, options) => return check_deadlines(load(file), activity, options)
   }
 
   0

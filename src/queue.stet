@@ -102,8 +102,7 @@ pub fn Queue.first(self) -> Arrival? {
   if next.at >= @end { return none }
 
   line = @lines[next.line]
-  allowed = line.within else line.interval
-  Arrival { at: next.at, work: line.work, due: allowed.map(ticks => next.at + ticks) }
+  Arrival { at: next.at, work: line.work, due: line.time_allowed().map(ticks => next.at + ticks) }
 }
 
 pub fn Queue.remove_first(edit self) {

@@ -1,4 +1,4 @@
-// Puts the scores of an activity's jobs into a table and two sentences.
+// Puts the scores of an activity's jobs into a table and a few sentences.
 import unicode
 import ./deadlines { Results }
 import ./machine { Length }
@@ -23,7 +23,19 @@ fn verdict(total: Score, names: [Text], shifts: Length) -> Text {
     + "First: {names[first.task]}, arrived {first.arrived}, due {first.due}{shift}."
 }
 
-pub fn render(unprotected: Results, protected: Results, names: [Text], shifts: Length) -> Text {
+fn length_warning(ticks_needed: Int?) -> Text {
+  ticks = ticks_needed else return ""
+  "The run is too short: it takes {ticks.with_commas()} ticks to reach every first deadline.\n"
+}
+
+// `ticks_needed` is none if the runs were long enough.
+pub fn render(
+  unprotected: Results,
+  protected: Results,
+  names: [Text],
+  shifts: Length,
+  ticks_needed: Int?,
+) -> Text {
   var rows: List<List<Text>> = [["task", "run", "jobs", "done", "missed", "slowest"]]
   for task, name in names {
     rows.push(row(name, :unprotected, unprotected.scores[task]))
@@ -33,4 +45,5 @@ pub fn render(unprotected: Results, protected: Results, names: [Text], shifts: L
   unicode.format_table(rows, [:left, :left, :right, :right, :right, :right])
     + "\nWithout protection, {verdict(Score.total(unprotected.scores), names, shifts)}\n"
     + "With protection, {verdict(Score.total(protected.scores), names, shifts)}\n"
+    + length_warning(ticks_needed)
 }

@@ -11,6 +11,9 @@ pub data Job {
   within: Length? = none,
 }
 
+// How long after each arrival it's due, if it ever is.
+pub fn Job.time_allowed(self) -> Length? { @within else @interval }
+
 // What the council does in a run. All of it is secret.
 pub data Activity { jobs: List<Job> = [], switch: Ticks? = none }
 

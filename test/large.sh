@@ -61,7 +61,7 @@ expect_text 'costs 99,999 idle ticks (100.0%) in quiet, and 0 idle ticks (0.0%) 
 "$PROGRAM" compare extreme flood lighter --ticks 100000 > out
 expect_text 'and 97,999 idle ticks (98.0%) in lighter.'
 
-# A miss exits with 1. The table's spacing has its own tests.
+# A miss exits with 1, and a run that's too short with 4. The table's spacing has its own tests.
 deadlines() {
   expected_code=$1
   shift
@@ -74,9 +74,11 @@ deadlines() {
 deadlines 1 extreme flood --ticks 20000000
 expect_text 'ballots protected 20,000,000 0 20,000,000 -'
 expect_text 'With protection, 20,000,000 deadlines are missed. First: ballots, arrived 0, due 1.'
+expect_text 'it takes 144,115,188,075,855,872 ticks to reach every first deadline.'
 
-deadlines 0 small vote --ticks 10 --shifts 1000000
+deadlines 4 small vote --ticks 10 --shifts 1000000
 expect_text 'payroll protected 1,000,000 1,000,000 0 7'
+expect_text 'it takes 1,000,009 ticks to reach every first deadline.'
 
 # The even tasks are the ordinary ones. In busy, some others get more work than they have budget for.
 deadlines 0 crowd quiet --ticks 50000 --shifts 2

@@ -52,6 +52,9 @@ sed 's/work 2/work 2 within 1/' office > late
 expect_exit 1 "$PROGRAM" deadlines late vote
 expect_text out 'With protection, 1 deadline is missed. First: ballots, arrived 0, due 1.'
 
+expect_exit 4 "$PROGRAM" deadlines office vote --ticks 9
+expect_text out 'The run is too short: it takes 10 ticks to reach every first deadline.'
+
 printf 'switch \377' > damaged
 expect_exit 2 "$PROGRAM" observe damaged vote
 expect_text err "damaged: the file isn't UTF-8"
@@ -60,7 +63,8 @@ expect_exit 2 "$PROGRAM" observe missing vote
 expect_text err 'no such file or folder'
 
 if [ -w /dev/full ]; then
-  for command in 'observe office vote' 'compare office quiet vote' 'deadlines late vote'; do
+  for command in 'observe office vote' 'compare office quiet vote' 'deadlines late vote' \
+      'deadlines office vote --ticks 9'; do
     expect_exit 3 sh -c '"$PROGRAM" $0 > /dev/full' "$command"
     expect_text err 'the output is incomplete'
   done
