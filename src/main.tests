@@ -507,6 +507,65 @@ test "light work meets deadlines that heavy work misses" with scenarios {
   })
 }
 
+test "lower work meets its deadline in the time that a shorter switch saves" with scenarios {
+  plan = """
+    switch 10
+    confidential ballots budget 10 period 25
+    ordinary payroll budget 5 period 25
+    confidential minutes budget 8 period 25
+    activity light switch 1
+      job ballots at 0 work 10 every 25
+      job minutes at 0 work 8 every 25
+    """
+  expected = """
+    task     run          jobs  done  missed  slowest
+    ballots  unprotected     1     1       0       10
+    ballots  protected       1     1       0       10
+    payroll  unprotected     1     1       0       16
+    payroll  protected       1     1       0       25
+    minutes  unprotected     1     1       0       24
+    minutes  protected       1     1       0       18
+
+    Without protection, no deadline is missed.
+    With protection, no deadline is missed.
+
+    """
+  with_tool(() => {
+    expect run_command("deadlines - light --ticks 25", input: plan)
+      == CommandResult { stdout: expected }
+    expect run_command("deadlines - light", input: plan).exit_code == 0
+  })
+}
+
+test "a shorter switch that has saved no time doesn't cost a higher task its turn" with scenarios {
+  plan = """
+    switch 5
+    confidential ballots budget 2 period 6
+    ordinary payroll budget 1 period 12
+    confidential minutes budget 2 period 12
+    activity light switch 4
+      job ballots at 0 work 2 every 6
+      job minutes at 3 work 2 every 12
+    """
+  expected = """
+    task     run          jobs  done  missed  slowest
+    ballots  unprotected     6     6       0        2
+    ballots  protected       6     6       0        2
+    payroll  unprotected     3     3       0       11
+    payroll  protected       3     3       0       11
+    minutes  unprotected     3     2       0        7
+    minutes  protected       3     2       0        7
+
+    Without protection, no deadline is missed.
+    With protection, no deadline is missed.
+
+    """
+  with_tool(() => {
+    expect run_command("deadlines - light --ticks 36", input: plan)
+      == CommandResult { stdout: expected }
+  })
+}
+
 test "compare gives each activity its own switch" with scenarios {
   expected = """
     Without protection, ordinary tasks see the same schedule and clock readings for 20 ticks.

@@ -71,12 +71,13 @@ test "a shorter switch never lets an ordinary task start sooner, even at full lo
   expect schedule(machine, [busy, ""], 10, switch: 0) == "AAAA===bb."
 }
 
-test "lower confidential work uses the time saved, though the cleanup still comes first" {
+test "lower confidential work uses the time saved without a break" {
   tasks = [confidential(5, 12), ordinary(1, 12), confidential(4, 12)]
   machine = Machine { tasks, longest_switch: 5 }
   busy = "x".repeat(12)
   expect schedule(machine, [busy, "", busy], 12, switch: 5) == "AAAAA~~~~~bC"
-  expect schedule(machine, [busy, "", busy], 12, switch: 1) == "AAAAA~C~C~bC"
+  expect schedule(machine, [busy, "", busy], 12, switch: 3) == "AAAAACC~~~bC"
+  expect schedule(machine, [busy, "", busy], 12, switch: 1) == "AAAAACCCC~b."
   expect schedule(machine, [busy, "", busy], 12, switch: 0) == "AAAAACCCC=b."
 }
 
