@@ -89,11 +89,14 @@ fn protected_step(machine: Machine, activity: Activity, before: [Step], busiest:
   now = before.size
   if busiest[now] is :ordinary(_) { return busiest[now] }
 
-  // Only unused budget is handed down, and there's none above an ordinary task that's next in line.
+  owed = cleanup_left(machine, activity, before)
+  is_lighter = activity.switch is some(own) and own < machine.longest_switch
+  has_saved_time = is_lighter and owed < cleanup_left(machine, Activity {}, busiest[..now])
+
+  // Only saved time and unused budget are handed down, and there's no budget left above an ordinary
+  // task that's next in line.
   next_in_line = ready_steps(machine, endless_jobs(machine), before).first()
-  if next_in_line is some(:ordinary(_)) and cleanup_left(machine, activity, before) > 0 {
-    return :cleanup
-  }
+  if next_in_line is some(:ordinary(_)) and owed > 0 and not has_saved_time { return :cleanup }
 
   ready = ready_steps(machine, activity.jobs, before)
   if ready.first_where(step => step is :confidential(_)) is some(work) {
@@ -101,7 +104,7 @@ fn protected_step(machine: Machine, activity: Activity, before: [Step], busiest:
     if not busiest[now + 1..now + 1 + cleanup].any(step => step is :ordinary(_)) { return work }
   }
 
-  if cleanup_left(machine, activity, before) > 0 { return :cleanup }
+  if owed > 0 { return :cleanup }
   if ready.is_empty() { :idle } else { :padding }
 }
 

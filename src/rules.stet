@@ -33,15 +33,16 @@ pub spec fn Situation.keeps_secret(self, step: Step) -> Bool {
 
 // **No cost at full load.** Until a confidential task has no work for a tick that it gets in the
 // busiest run, there's nothing to hide. So the run is the busiest run, which is never padded.
-// With a shorter switch, there's one more thing to hide: that the cleanup was over early.
+// With a shorter switch, there's one more thing to hide: that less cleanup is needed. It may be
+// over early, or give way to lower work.
 pub spec fn Situation.departs_only_to_hide(self, step: Step) -> Bool {
   busiest = busiest_step(@machine, @before.size)
   step == busiest
     or @before != busiest_run(@machine, @before.size)
     or (busiest is :confidential(id) and @has_work.get(id) != true)
-    or (@switch < @machine.longest_switch
-      and busiest is :cleanup
-      and cleanup_due(@before, @switch) == 0)
+    or (busiest is :cleanup
+      and @has_saved_time()
+      and (cleanup_due(@before, @switch) == 0 or step is :confidential(_)))
 }
 
 // **No needless padding.** An ordinary task only waits through a tick that busy confidential tasks
@@ -53,18 +54,32 @@ pub spec fn Situation.delays_only_to_hide(self, step: Step) -> Bool {
 }
 
 // Confidential work only waits for an ordinary task that runs now, or that's due before the cleanup
-// could be over, or for the switch to one that's next in line.
+// could be over, or for a switch that comes first.
 pub spec fn Situation.holds_back_only_to_hide(self, step: Step) -> Bool {
   if step is :confidential(_) or not @has_ready(:confidential) { return true }
-  if step is :cleanup and is_ordinary_task_next(@machine, @before) { return true }
+  if step is :cleanup and @must_switch() { return true }
   @is_too_late_to_work()
 }
 
 // And it always waits for those.
 pub spec fn Situation.works_only_in_spare_time(self, step: Step) -> Bool {
   if step is not :confidential(_) { return true }
-  not @is_too_late_to_work()
-    and (cleanup_due(@before, @switch) == 0 or not is_ordinary_task_next(@machine, @before))
+  not @is_too_late_to_work() and not @must_switch()
+}
+
+// Cleanup for an ordinary task that's next in line comes before lower work, except in saved time.
+spec fn Situation.must_switch(self) -> Bool {
+  cleanup_due(@before, @switch) > 0
+    and is_ordinary_task_next(@machine, @before)
+    and not @has_saved_time()
+}
+
+// The activity has a shorter switch, and this tick starts with less cleanup owed than it does in
+// the busiest run.
+pub spec fn Situation.has_saved_time(self) -> Bool {
+  @switch < @machine.longest_switch
+    and cleanup_due(@before, @switch)
+      < cleanup_due(busiest_run(@machine, @before.size), @machine.longest_switch)
 }
 
 // An ordinary task is due before one more tick of work could be done and cleaned up.

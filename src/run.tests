@@ -35,6 +35,19 @@ test "every step of a run is the model's" (drawn: Drawn) {
   }
 }
 
+// Few drawn runs have work that could use saved time, so this adds a lowest task that always has
+// some.
+test "with lower work waiting, every step is the model's, whatever the switch" (drawn: Drawn) {
+  var machine = drawn.machine(), jobs = drawn.activity(:first).jobs
+  jobs.push(Job { task: machine.tasks.size, at: 0, work: drawn.ticks })
+  machine.tasks.push(confidential(4, 9))
+  for switch in 0..=machine.longest_switch {
+    activity = Activity { jobs, switch }
+    expect steps_of(machine, :protected, activity, drawn.ticks)
+      == model.steps_of(machine, :protected, activity, drawn.ticks)
+  }
+}
+
 // Generated switches are short, so this is where the kernel has to look far ahead.
 test "with a long switch, every step is the model's, whenever the work arrives" {
   tasks = [confidential(12, 50), ordinary(3, 40), confidential(20, 70)]
