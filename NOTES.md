@@ -4,10 +4,10 @@
 None.
 
 ## Rules that must always hold
-1. Ordinary tasks run in the same ticks, and so read the same clock, whatever the confidential tasks do.
+1. Ordinary tasks run in the same ticks, and so read the same clock, whatever the confidential tasks do. They're the ticks of the busiest run, whatever the activity's switch.
 2. A confidential task never runs for more than its budget in one of its periods.
 3. The processor idles while an ordinary task waits only in a tick that busy confidential tasks would have taken. If they're all busy all the time, with the scenario's switch, nothing is padded.
-4. A confidential task that has work and budget is kept from a spare tick only if cleaning up after it would delay an ordinary task. A tick isn't spare if an ordinary task is waiting for cleanup, and no task above that one has budget left.
+4. A confidential task that has work and budget is kept from a spare tick only if cleaning up after it would delay an ordinary task. A tick isn't spare if an ordinary task is waiting for cleanup, and no task above that one has budget left. The exception is saved time: the activity's switch is shorter than the scenario's, and the tick starts with less cleanup owed than it does in the busiest run.
 5. An ordinary task never runs before the kernel has cleaned up after confidential work.
 6. The report tells the truth: every tick is counted once, and a difference that an ordinary task could see is shown.
 7. `deadlines` counts every job once, and reports it missed exactly when it was, in the same runs that `compare` would make.
@@ -31,7 +31,6 @@ None.
 - A confidential task counts as waiting whenever it has work and isn't running, even if it's out of budget.
 - A padded tick counts as unused budget if the busiest run does confidential work in it, and otherwise as a switch.
 - The busiest run always has the scenario's switch, even if every activity gives a shorter one.
-- Cleanup for an ordinary task that's next in line comes before lower work, even in time that a shorter switch has saved. So lower work gets at most every second tick of that time.
 - An activity's switch is from 0 to the scenario's. One that's too large is found once the whole file has been read, so any other mistake in the file is reported first.
 - Names are single words, which are compared exactly, and can't have `#` or control characters.
 - If the reader of the output goes away, as with `| head`, the command ends quietly with 141.

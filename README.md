@@ -91,7 +91,11 @@ With protection, light minutes can go on until a tick before mail's turn, and me
 Without protection, an ordinary task that was waiting for the cleanup starts sooner. **With protection it doesn't,** since it could then tell light work from heavy. The time saved goes to confidential work and its cleanup, or is padded if a task is still waiting. So a lighter activity can show a higher cost of privacy.
 
 ## How it works
-The *busiest run* is what an unprotected scheduler would do if every confidential task always had work, with the scenario's `switch`. It depends on nothing secret. The protected kernel (src/protected.stet) plays it a little ahead of time on a second set of counters, and gives ordinary tasks exactly the ticks that they have there. It fills the gaps with any confidential work that has budget and can be cleaned up in time, then with cleanup, and only then with padding. But once an ordinary task is next in line, with no budget left above it, its cleanup comes before any lower work, as it does without protection. That takes four counters for each task, and no allocation.
+The *busiest run* is what an unprotected scheduler would do if every confidential task always had work, with the scenario's `switch`. It depends on nothing secret. The protected kernel (src/protected.stet) plays it a little ahead of time on a second set of counters, and gives ordinary tasks exactly the ticks that they have there. It fills the gaps with any confidential work that has budget and can be cleaned up in time, then with cleanup, and only then with padding. But once an ordinary task is next in line, with no budget left above it, its cleanup comes before any lower work, as it does without protection.
+
+The exception is *saved time*: the activity's switch is shorter than the scenario's, and the tick starts with less cleanup owed than it does in the busiest run. Lower work then carries on, so long as the cleanup can still be over before the next ordinary tick.
+
+All this takes four counters for each task, or six with a shorter switch, and no allocation.
 
 ## What's proved
 These hold for every machine, every private activity and every tick of the runs that the commands make.
@@ -101,12 +105,12 @@ These hold for every machine, every private activity and every tick of the runs 
 - No task runs for more than its budget in a period, and no ordinary task runs before the cleanup is done.
 - The cleanup that's owed is never more than the activity's switch, or the scenario's if it gives none. The kernel never cleans up for more ticks in a row than that, though it may have to clean up again after more work.
 - A run depends only on the machine, its own activity and whether there's protection. So one activity's switch changes nothing in another's runs.
-- Nothing is padded until there's something to hide. A protected run is the same as the busiest run until a confidential task has no work in its turn, or a shorter switch ends a cleanup early. So protection costs nothing if the confidential tasks are always busy, and the activity has the scenario's switch.
+- Nothing is padded until there's something to hide. A protected run is the same as the busiest run until a confidential task has no work in its turn, or a shorter switch saves time where that run cleans up. So protection costs nothing if the confidential tasks are always busy, and the activity has the scenario's switch.
 - With protection, a ready ordinary task waits through padding only in a tick that the busiest run spends on confidential work or its cleanup.
 - With protection, each tick goes to the highest confidential task that has work and budget, except in three cases, when none of them runs:
   - An ordinary task has this tick.
   - An ordinary task's turn would come before the work could be cleaned up.
-  - Cleanup is owed, and the highest task with budget left is an ordinary one, even if its turn is still far off.
+  - Cleanup is owed, and the highest task with budget left is an ordinary one, even if its turn is still far off. This case doesn't apply in saved time.
 - The protected kernel never idles while there's cleanup to do. It calls a tick padding exactly when it idles while a task is ready.
 - Without protection, each tick goes to the ready task with the highest priority, or to the cleanup that it's waiting for.
 - Each job's work reaches its task at the tick when it arrives, and stays until it's done. None is lost or made up.

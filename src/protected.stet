@@ -7,7 +7,8 @@
 // the switch to an ordinary task that's next in line comes before any work below that task.
 //
 // An activity's own switch is as secret as its jobs, so the busiest run always has the machine's
-// longest. A shorter one only changes how the gaps are filled.
+// longest. A shorter one only changes how the gaps are filled: while less cleanup is owed than in
+// the busiest run, the time saved is handed down too.
 import ./machine { Machine, Ticks }
 import ./processor { Processor, Step, cleanup_due, used_this_period }
 import ./rules { Situation, has_budget, is_ordinary_task_next }
@@ -40,6 +41,10 @@ pub type Kernel {
   // next ordinary tick. It never hears about real work.
   scout: Processor,
   all_busy: List<Bool>,
+
+  // With a shorter switch, a third set plays the busiest run level with the processor, to tell how
+  // much cleanup that run owes now.
+  pacer: Processor?,
 }
   claim @scout.machine == @processor.machine and plays_busiest_run(@scout, @all_busy)
   claim every tick in @processor.now..@scout.now {
@@ -47,11 +52,17 @@ pub type Kernel {
   }
   claim @processor.now + @processor.dirty <= @scout.now
   claim keeps_ordinary_ticks(@processor.machine, @processor.history)
+  claim (@pacer is not none) == (@processor.switch < @processor.machine.longest_switch)
+  claim if @pacer is some(pacer) {
+    pacer.machine == @processor.machine
+      and pacer.now == @processor.now
+      and plays_busiest_run(pacer, @all_busy)
+  }
 
-spec fn plays_busiest_run(scout: Processor, all_busy: [Bool]) -> Bool {
-  all_busy == scout.machine.tasks.map(_ => true)
-    and scout.switch == scout.machine.longest_switch
-    and scout.history == busiest_run(scout.machine, scout.now)
+spec fn plays_busiest_run(player: Processor, all_busy: [Bool]) -> Bool {
+  all_busy == player.machine.tasks.map(_ => true)
+    and player.switch == player.machine.longest_switch
+    and player.history == busiest_run(player.machine, player.now)
 }
 
 spec fn keeps_ordinary_ticks(machine: Machine, history: [Step]) -> Bool {
@@ -63,6 +74,11 @@ pub fn Kernel.new(machine: Machine, switch: Ticks) -> Kernel {
     processor: Processor(machine, switch),
     scout: Processor(machine, machine.longest_switch),
     all_busy: machine.tasks.map(_ => true),
+    pacer: if switch < machine.longest_switch {
+      Processor(machine, machine.longest_switch)
+    } else {
+      none
+    },
   }
 }
 
@@ -96,7 +112,7 @@ pub fn Kernel.tick(edit self, has_work: [Bool]) -> Step {
   prove gap >= start.dirty + 2 or busiest_step(start.machine, @scout.now) is :ordinary(_)
   step = if gap == 0 {
     advance(edit @scout, @all_busy)
-  } else if is_switching(@processor) {
+  } else if is_switching(@processor) and not has_saved_time(@processor, @pacer) {
     :cleanup
   } else {
     fill_gap(@processor, has_work, ticks_after: gap - 1)
@@ -109,6 +125,7 @@ pub fn Kernel.tick(edit self, has_work: [Bool]) -> Step {
 
   proof ordinary_budgets_agree(start.machine, start.history)
   @processor.execute(step)
+  if edit @pacer is some(pacer) { _ = advance(edit pacer, @all_busy) }
   step
 }
 
@@ -124,13 +141,13 @@ fn look_ahead(edit scout: Processor, all_busy: [Bool]) {
   if step is not :ordinary(_) { scout.execute(step) }
 }
 
-fn advance(edit scout: Processor, all_busy: [Bool]) -> Step {
-  proved require plays_busiest_run(scout, all_busy)
-  claim plays_busiest_run(scout, all_busy) and scout.machine == old scout.machine
-  claim scout.now == old scout.now + 1
-  claim result == busiest_step(scout.machine, old scout.now) and (old scout).allows(result)
+fn advance(edit player: Processor, all_busy: [Bool]) -> Step {
+  proved require plays_busiest_run(player, all_busy)
+  claim plays_busiest_run(player, all_busy) and player.machine == old player.machine
+  claim player.now == old player.now + 1
+  claim result == busiest_step(player.machine, old player.now) and (old player).allows(result)
 
-  unprotected.tick(edit scout, all_busy)
+  unprotected.tick(edit player, all_busy)
 }
 
 // Whether the first task that has budget left is an ordinary one, which is waiting for cleanup.
@@ -142,6 +159,11 @@ fn is_switching(processor: Processor) -> Bool {
   if processor.dirty == 0 { return false }
   first = processor.accounts.find_where(account => account.left > 0) else return false
   processor.machine.tasks[first].kind == :ordinary
+}
+
+// Whether the switch is a shorter one, and less cleanup is owed than in the busiest run.
+fn has_saved_time(processor: Processor, pacer: Processor?) -> Bool {
+  pacer is some(busiest) and processor.dirty < busiest.dirty
 }
 
 // Chooses the step for a tick that no ordinary task gets. Nor does one get the next `ticks_after`.

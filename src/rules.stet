@@ -76,7 +76,7 @@ spec fn Situation.must_switch(self) -> Bool {
 
 // The activity has a shorter switch, and this tick starts with less cleanup owed than it does in
 // the busiest run.
-pub spec fn Situation.has_saved_time(self) -> Bool {
+spec fn Situation.has_saved_time(self) -> Bool {
   @switch < @machine.longest_switch
     and cleanup_due(@before, @switch)
       < cleanup_due(busiest_run(@machine, @before.size), @machine.longest_switch)
