@@ -127,6 +127,121 @@ test "compare reports the ordinary work that each of the four runs loses" with s
     report = run_command("compare - quiet vote --ticks 2000", input: crowded).stdout
     row = report.lines().first_where(line => line.contains("ordinary work")) else ""
     expect row.words().list() == ["ordinary", "work", "200", "1,200", "1,400", "1,400"]
+    expect report.lines().last()
+      == "With protection, tasks fall behind by 1,200 ticks in quiet, and 200 ticks in vote."
+  })
+}
+
+test "compare says that a task falls behind, even if no tick is idle" with scenarios {
+  plan = """
+    switch 3
+    ordinary mail budget 3 period 8
+    confidential minutes budget 3 period 6
+    activity routine
+      job minutes at 0 work 2 every 6
+    activity holiday
+    """
+  expected = """
+    Without protection, ordinary tasks see a difference in 498 of 1,000 ticks.
+    The first is at tick 8, when mail runs in holiday and no ordinary task runs in routine.
+
+                           0         10        20
+    mail          holiday  ###.....###.....###.....###...
+                  routine  ###........###....###....###..
+    minutes       holiday  ..............................
+                  routine  ...oo.oo......oo.....oo.....oo
+    (the kernel)  holiday  ..............................
+                  routine  .....~..~~~.....~~.....~~.....
+    (noticed at)                   ^^^^^^  ^^ ^^   ^  ^
+
+    With protection, ordinary tasks see the same schedule and clock readings for 1,000 ticks.
+
+                           0         10        20
+    mail          holiday  ###........###....###......###
+                  routine  ###........###....###......###
+    minutes       holiday  ..............................
+                  routine  ...oo.oo......oo.....oo..o....
+    (the kernel)  holiday  ........===.....==......===...
+                  routine  .....~..~~~.....~~.....~~.~...
+
+    # ordinary task   o confidential task   ~ cleanup   = padding   . not running
+
+                                       unprotected  unprotected  protected  protected
+    Ticks spent on                         holiday      routine    holiday    routine
+      mail                                     375          375        375        375
+      minutes                                    0          334          0        314
+      cleanup for a switch                       0          291          0        311
+      padding for unused budget                  0            0          0          0
+      padding for a switch                       0            0        310          0
+      nothing ready                            625            0        315          0
+    Ticks spent waiting
+      mail                                       0          249        310        310
+      minutes                                    0          374          0        676
+    Ticks lost at the end of a period
+      ordinary work                              0            0          0          0
+
+    Privacy costs 310 idle ticks (31.0%) in holiday, and 0 idle ticks (0.0%) in routine.
+    With protection, tasks fall behind by 0 ticks in holiday, and 20 ticks in routine.
+
+    """
+  with_tool(() => {
+    expect run_command("compare - holiday routine --width 30", input: plan)
+      == CommandResult { stdout: expected }
+  })
+}
+
+test "a task that runs more with protection doesn't make up for one that runs less" with scenarios {
+  plan = """
+    switch 2
+    confidential ballots budget 1 period 6
+    ordinary mail budget 2 period 4
+    activity vote
+      job ballots at 3 work 2
+    """
+  expected = """
+    Without protection, ordinary tasks see the same schedule and clock readings for 12 ticks.
+
+                        0         10
+    ballots       vote  ...o..o.....
+                  vote  ...o..o.....
+    mail          vote  ##...#..##..
+                  vote  ##...#..##..
+    (the kernel)  vote  ....~..~....
+                  vote  ....~..~....
+
+    With protection, ordinary tasks see the same schedule and clock readings for 12 ticks.
+
+                        0         10
+    ballots       vote  ......o.....
+                  vote  ......o.....
+    mail          vote  ..####..##..
+                  vote  ..####..##..
+    (the kernel)  vote  ==.....~....
+                  vote  ==.....~....
+
+    # ordinary task   o confidential task   ~ cleanup   = padding   . not running
+
+                                       unprotected  unprotected  protected  protected
+    Ticks spent on                            vote         vote       vote       vote
+      ballots                                    2            2          1          1
+      mail                                       5            5          6          6
+      cleanup for a switch                       2            2          1          1
+      padding for unused budget                  0            0          1          1
+      padding for a switch                       0            0          1          1
+      nothing ready                              3            3          2          2
+    Ticks spent waiting
+      ballots                                    2            2          8          8
+      mail                                       3            3          2          2
+    Ticks lost at the end of a period
+      ordinary work                              1            1          0          0
+
+    Privacy costs 2 idle ticks (16.7%) in vote, and 2 idle ticks (16.7%) in vote.
+    With protection, tasks fall behind by 1 tick in vote, and 1 tick in vote.
+
+    """
+  with_tool(() => {
+    expect run_command("compare - vote vote --ticks 12", input: plan)
+      == CommandResult { stdout: expected }
   })
 }
 
