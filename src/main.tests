@@ -949,6 +949,16 @@ fn model_cost(drawn: Drawn, which: Which) -> Text {
   "{padded.with_noun("idle tick", "idle ticks")} ({tenths / 10}.{tenths % 10}%) in {which.name}"
 }
 
+fn model_shortfall_line(drawn: Drawn) -> Text {
+  totals = Which.all.map(which => {
+    model.shortfall(model_steps(drawn, :unprotected, which), model_steps(drawn, :protected, which))
+  })
+
+  if totals == [0, 0] { return "" }
+  ticks = totals.map(total => total.with_noun("tick", "ticks"))
+  "With protection, tasks fall behind by {ticks[0]} in first, and {ticks[1]} in second.\n"
+}
+
 test "compare's sentences give the model's differences and costs" (drawn: Drawn) with scenarios {
   with_tool(() => {
     sections = output_of("compare - first second", drawn).split_text("\n\n").list()
@@ -956,6 +966,7 @@ test "compare's sentences give the model's differences and costs" (drawn: Drawn)
     expect sections[2] == "With protection, {model_verdict(drawn, :protected)}"
     expect sections[6]
       == "Privacy costs {model_cost(drawn, :first)}, and {model_cost(drawn, :second)}.\n"
+        + model_shortfall_line(drawn)
   })
 }
 

@@ -139,6 +139,17 @@ pub fn lost_work(machine: Machine, steps: [Step]) -> Int {
   lost
 }
 
+// The ticks of work in `open` that are left over, once each has been paired with one of the same
+// task's in `hidden`.
+pub fn shortfall(open: [Step], hidden: [Step]) -> Int {
+  var unpaired = open.filter(step => step is :ordinary(_) | :confidential(_))
+  for step in hidden {
+    if unpaired.find(step) is some(index) { _ = unpaired.remove(index) }
+  }
+
+  unpaired.size
+}
+
 // The padded ticks that stand in for unused budget, and then those that stand in for a switch.
 pub fn padding(machine: Machine, steps: [Step]) -> (Int, Int) {
   var for_budget = 0, for_switch = 0
