@@ -15,6 +15,7 @@ None.
 9. In a run of an activity, the cleanup that's owed is never more than that activity's switch.
 10. An activity's switch changes nothing in the runs of any other activity.
 11. `deadlines` exits with 0 only if no deadline is missed with protection, and the run reaches every first deadline.
+12. If any task runs less with protection, `compare`'s last line says so, with exact totals.
 
 ## Other rules
 - With protection, a lower confidential task may cost a higher one its budget, again and again. Lower work that arrives just before the higher task's turn leaves cleanup, and the higher task then has no time to run before the next ordinary tick.

@@ -21,6 +21,9 @@ With it, payroll can't, because the kernel pads (`=`) the time that the council 
                   strike-vote  .......~~=...........................~~=
 
     Privacy costs 272 idle ticks (27.2%) in holiday, and 34 idle ticks (3.4%) in strike-vote.
+    With protection, tasks fall behind by 8 ticks in holiday, and 1 tick in strike-vote.
+
+Idle time isn't the only cost, since protection can also spend a task's time on more cleanup. If any task, of either kind, runs for fewer ticks with protection than without, a last line adds those up for each activity. A task that runs more counts as 0. Work that's only put off past the end of the run counts too, as it does here, so see whether a total grows with `--ticks`.
 
 A table shows where each run's time went, and how long each task waited. `--ticks N` sets the length of the runs, and `--from TICK` and `--width N` choose what's drawn.
 
@@ -119,6 +122,7 @@ These hold for every machine, every private activity and every tick of the runs 
 - It runs the scenario's machine and the two activities that were named, with and without protection, for the ticks that were asked for.
 - It counts every tick in which the two runs look different to ordinary tasks, and finds the first of them, and who ran in it.
 - Each figure is exact: every task's ticks of running and of waiting, cleanup, both kinds of padding, idle ticks and lost ordinary work. The ticks that were spent add up to the length of the run.
+- The totals by which tasks fall behind are exact, and no task's loss is hidden by another's gain.
 
 **`observe`** (src/readings.stet and src/main.stet)
 - It runs the scenario's machine and the activity that was named, for the ticks that were asked for, with protection unless that's turned off.
@@ -140,7 +144,7 @@ What's kept secret is when the confidential tasks have work, how much, and the a
 The proofs start once the scenario and options have been read, and end before anything is printed. They're about simulated ticks, and say nothing about the timing of real hardware. They don't rule out a panic: indexes and overflow are checked at run time where they aren't proved. They take Stet's standard library, such as its heap, as correct.
 
 ### What's only tested
-- Reading scenarios and options, the exit codes, and all that's printed. That includes which figure goes in which cell, the percentages, the charts, and that each stretch that `observe` finds gets its line.
+- Reading scenarios and options, the exit codes, and all that's printed. That includes which figure goes in which cell, the percentages, the charts, that the last lines about falling behind and a short run appear when they should, and that each stretch that `observe` finds gets its line.
 - That an activity's switch is refused if it's longer than the scenario's.
 - That `within` changes no schedule.
 

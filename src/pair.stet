@@ -1,6 +1,6 @@
 // Runs two private activities side by side, to see whether ordinary tasks can tell them apart.
 import ./machine { Machine, TaskId, Ticks }
-import ./processor { Processor, Step }
+import ./processor { Processor, Step, runs }
 import ./protected { busiest_run, busiest_step }
 import ./run { Policy, Run }
 import ./tally { Tally }
@@ -120,6 +120,42 @@ pub spec fn Comparison.is_of(
     and @protected.simulates(machine, :protected, first, second)
     and @unprotected.first.run.processor().now == ticks
     and @protected.first.run.processor().now == ticks
+}
+
+// For each activity, how many fewer ticks its tasks ran for with protection than without.
+pub fn Comparison.shortfalls(self) -> (Int, Int) {
+  claim if @unprotected.first.run.processor().machine == @protected.first.run.processor().machine {
+    is_shortfall(result.0, @unprotected.first, @protected.first)
+      and is_shortfall(result.1, @unprotected.second, @protected.second)
+  }
+
+  (
+    shortfall(@unprotected.first, @protected.first),
+    shortfall(@unprotected.second, @protected.second),
+  )
+}
+
+fn shortfall(open: Side, hidden: Side) -> Int {
+  spec are_comparable = open.run.processor().machine == hidden.run.processor().machine
+    and open.tally.counts_each_task(open.run)
+    and hidden.tally.counts_each_task(hidden.run)
+  claim if are_comparable { is_shortfall(result, open, hidden) }
+
+  var total = 0
+  for id, ran in open.tally.ran { total += max(ran - hidden.tally.ran[id], 0) }
+  total
+}
+
+// The total is of the tasks that ran less. So no task's loss is hidden by another's gain.
+spec fn is_shortfall(total: Int, open: Side, hidden: Side) -> Bool {
+  ids = range_list(0, open.run.processor().machine.tasks.size)
+  total == ids.sum(id => max(ticks_of(open, id) - ticks_of(hidden, id), 0))
+    and every id in ids { ticks_of(hidden, id) + total >= ticks_of(open, id) }
+}
+
+spec fn ticks_of(side: Side, id: Int) -> Int {
+  task = side.run.processor().machine.tasks.get(id) else return 0
+  history(side).count(step => runs(step, id, task.kind))
 }
 
 // `watch` is given each tick, with the unprotected pair's steps and then the protected pair's.

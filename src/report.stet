@@ -68,6 +68,14 @@ fn padding_share(side: Side) -> Text {
   "{padding.with_noun("idle tick", "idle ticks")} ({percent.to_fixed(1)}%)"
 }
 
+// Says how much less the tasks ran with protection, if any did.
+fn falling_behind(comparison: Comparison, names: Names) -> Text {
+  (first, second) = comparison.shortfalls()
+  if first == 0 and second == 0 { return "" }
+  "With protection, tasks fall behind by {first.with_noun("tick", "ticks")} in {names.first}, "
+    + "and {second.with_noun("tick", "ticks")} in {names.second}.\n"
+}
+
 // `open` and `hidden` are the ticks to draw, of the unprotected runs and the protected ones.
 pub fn render(comparison: Comparison, open: Excerpt, hidden: Excerpt, names: Names) -> Text {
   machine = comparison.protected.first.run.processor().machine
@@ -78,7 +86,7 @@ pub fn render(comparison: Comparison, open: Excerpt, hidden: Excerpt, names: Nam
     chart.draw(hidden, machine, names),
     "{chart.legend}\n",
     time_table(comparison, names),
-    cost(comparison.protected, names),
+    cost(comparison.protected, names) + falling_behind(comparison, names),
   ]
 
   sections.join("\n")

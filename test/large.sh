@@ -58,6 +58,7 @@ END
 
 "$PROGRAM" compare extreme quiet flood --ticks 100000 --width $most > out
 expect_text 'costs 99,999 idle ticks (100.0%) in quiet, and 0 idle ticks (0.0%) in flood.'
+expect_text 'tasks fall behind by 99,999 ticks in quiet, and 0 ticks in flood.'
 "$PROGRAM" compare extreme flood lighter --ticks 100000 > out
 expect_text 'and 97,999 idle ticks (98.0%) in lighter.'
 

@@ -39,6 +39,7 @@ expect_exit 0 "$PROGRAM" compare "$example" holiday strike-vote
 expect_text out 'Without protection, ordinary tasks see a difference in 469 of 1,000 ticks.'
 expect_text out 'With protection, ordinary tasks see the same schedule and clock readings'
 expect_text out 'Privacy costs 272 idle ticks (27.2%) in holiday, and 34 idle ticks (3.4%) in strike-vote.'
+expect_text out 'With protection, tasks fall behind by 8 ticks in holiday, and 1 tick in strike-vote.'
 
 expect_exit 1 "$PROGRAM" deadlines "$(dirname "$0")/../examples/falling-behind.txt" vote
 expect_text out 'ballots  protected     100    51      98      491'
