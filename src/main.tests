@@ -744,6 +744,15 @@ test "a wrong switch is refused, even in an activity that isn't named" with scen
   })
 }
 
+test "a job that a comment would swallow is refused" with scenarios {
+  plan = "switch 1 # the worst case\r\nconfidential ballots budget 3 period 10\r\n"
+    + "activity vote\r\n# the count\rjob ballots at 0 work 6 every 10\r\n"
+  with_tool(() => {
+    expect run_command("deadlines - vote", input: plan)
+      == refusal("-: line 4: a comment can't go on after a carriage return")
+  })
+}
+
 test "wrong input is explained, and exits with 2" with scenarios {
   with_tool(() => {
     expect run_command("observe missing vote") == refusal(`"missing": no such file or folder`)
