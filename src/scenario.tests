@@ -25,6 +25,38 @@ test "a scenario is read, whatever its line ends" {
     == [Job { task: 1, at: 0, work: 4, interval: 20 }, Job { task: 1, at: 7, work: 1 }]
 }
 
+table LineEnd | text: Str {
+  lf          | "\n"
+  cr_lf       | "\r\n"
+  cr          | "\r"
+  lf_cr       | "\n\r"
+  cr_space_lf | "\r \t\r\n"
+}
+
+data Ending { has_comment: Bool, end: LineEnd }
+
+test "each job that an editor shows on its own line is read, or the file is refused" (
+  endings: List<Ending>,
+) {
+  var text = "{sample}\nactivity drawn\n"
+  for ending in endings {
+    comment = if ending.has_comment { " # a note" } else { "" }
+    text.add("job wählen at 0 work 1{comment}{ending.end.text}")
+  }
+
+  // Only a lone carriage return joins a job to the next one.
+  if endings.find_where(ending => ending.end == :cr) is some(joined) and joined < endings.size - 1 {
+    expect blamed_line(text) == 11 + joined
+  } else {
+    expect parse(text).activities["drawn"].jobs.size == endings.size
+  }
+}
+
+fn blamed_line(text: Str) -> Int? {
+  _ = parse(text) catch :bad_line(number, _) { return number }
+  none
+}
+
 fn problem_with(last_line: Str) -> Problem? {
   _ = parse("{sample}\n{last_line}") catch e {
     :bad_line(10, problem) = e else panic("the wrong line was blamed")
