@@ -34,6 +34,7 @@ None.
 - The busiest run always has the scenario's switch, even if every activity gives a shorter one.
 - An activity's switch is from 0 to the scenario's. One that's too large is found once the whole file has been read, so any other mistake in the file is reported first.
 - Names are single words, which are compared exactly, and can't have `#` or control characters.
+- White space is spaces, tabs, form feeds and carriage returns, both between words and after a carriage return in a comment. A no-break space isn't.
 - If the reader of the output goes away, as with `| head`, the command ends quietly with 141.
 
 ### Deadlines

@@ -58,7 +58,7 @@ A job that's due after the run can't be judged. So a run has to reach every *fir
 The exit code is 0 after a report, unless `deadlines` finds a miss with protection, which gives 1, or finds none in a run that's too short, which gives 4. It's 2 for a wrong option or scenario, and 3 if the report couldn't all be written. With four tasks, `compare` gets through about ten million ticks a second. Each tick takes time for each task, and for each job that arrives in it. `deadlines` takes that time again for each shift. A longer run needs no more memory, and nor do more shifts or jobs that pile up, but a wider chart does: about 80 bytes a tick with four tasks. A report is built in memory, and each of its rows is padded to the longest name.
 
 ## Scenarios
-A scenario is a file like [examples/office.txt](examples/office.txt), or `-` for standard input. Times are whole ticks, up to 2^56, and `#` starts a comment.
+A scenario is a file like [examples/office.txt](examples/office.txt), or `-` for standard input. Times are whole ticks, up to 2^56, and `#` starts a comment. Lines end with LF or CR LF. A carriage return inside a comment is refused if anything but white space follows it on that line, since that could hide a job.
 
 | Line | Meaning |
 |-|-|

@@ -21,6 +21,7 @@ pub table Problem    | message: Str {
   zero               | "a budget, a period, a job's work and its interval can't be 0"
   zero_deadline      | "a job can't be due within 0 ticks"
   bad_name           | "a name can't have control characters"
+  bad_comment        | "a comment can't go on after a carriage return"
   budget_over_period | "the budget is longer than the period"
   switch_too_long    | "the activity's switch is longer than the scenario's"
   second_switch      | "there's already a switch line"
@@ -56,10 +57,7 @@ pub fn parse(text: Str) -> Scenario {
   var draft = Draft {}
   for index, line in text.trim_prefix("\u{feff}").lines() {
     line_number = index + 1
-    (content, _comment) = line.cut('#')
-    draft.add_line(content.words().list(), line_number) catch problem {
-      fail Error.bad_line(line_number, problem)
-    }
+    draft.add_line(line, line_number) catch problem { fail Error.bad_line(line_number, problem) }
   }
 
   longest_switch = draft.longest_switch else fail Error.no_switch
@@ -74,7 +72,9 @@ pub fn parse(text: Str) -> Scenario {
   }
 }
 
-fn Draft.add_line(edit self, words: [Str], line_number: Int) {
+fn Draft.add_line(edit self, line: Str, line_number: Int) {
+  (content, comment) = line.cut('#')
+  words = content.words().list()
   match words {
     [] => {}
     ["switch", ..] => @set_switch(words[1..])
@@ -84,6 +84,8 @@ fn Draft.add_line(edit self, words: [Str], line_number: Int) {
     ["job", ..] => @add_job(words[1..])
     else => fail Problem.unknown_line
   }
+
+  if comment is some(text) { check_comment(text) }
 }
 
 fn Draft.set_switch(edit self, words: [Str]) {
@@ -139,6 +141,12 @@ fn Draft.add_job(edit self, words: [Str]) {
 // Names are printed in reports, so one mustn't be able to control the terminal.
 fn check_name(name: Str) {
   if name.chars.any(char => char.is_unsafe_to_print()) { fail Problem.bad_name }
+}
+
+// An editor may show what follows a carriage return as a new line, which the comment would hide.
+fn check_comment(comment: Str) {
+  (_, some(rest)) = comment.cut('\r') else return
+  if not rest.trim().is_empty() { fail Problem.bad_comment }
 }
 
 fn parse_ticks(word: Str) -> Ticks {

@@ -90,6 +90,14 @@ test "each mistake is refused, with its line number" {
   expect parse("") fails :no_switch
 }
 
+test "only white space may follow a carriage return in a comment" {
+  start = each("#", "activity x # a note")
+  expect problem_with("{start}\r{each("", "\n", "\r\n", " \t\u{c}\r ")}") is none
+  expect problem_with("{start}\r{each("x", " \rx\r\n", "x\r ", "# more", "\u{a0}")}")
+    == :bad_comment
+  expect problem_with("activity\rx\r# a note") is none
+}
+
 test "a job may end with a deadline, after any interval" {
   lines = "activity due\njob wählen at 1 work 2 within 3\njob wählen at 4 work 5 every 6 within 7"
   expect parse("{sample}\n{lines}").activities["due"].jobs == [
