@@ -51,6 +51,20 @@ A table shows where each run's time went, and how long each task waited. `--tick
 
 Each arrival of a job line is one job, and so is each period of an ordinary task. A job is missed if it's due by the end of the run, and wasn't done by its due time. `done` includes late jobs, and `slowest` is the longest that a done job took. A few ticks can decide a miss, so `--shifts S` adds up S runs, in which the confidential jobs arrive 0 to S − 1 ticks later than written.
 
+**Warning: `--shifts` moves all jobs together, so passing every shift doesn't make every timing safe.** Take [examples/out-of-step.txt](examples/out-of-step.txt):
+
+    switch 2
+
+    confidential  ballots  budget 1  period 5
+    ordinary      payroll  budget 3  period 10
+    confidential  minutes  budget 1  period 10
+
+    activity vote
+      job ballots at 0 work 1 every 5
+      job minutes at 0 work 1 every 10
+
+With `--shifts 10`, which covers a whole period, `deadlines` gives the all-clear. But change the minutes alone to `at 9`, and the ballots miss 198 of their 200 deadlines with protection. If job lines can move against each other, try those timings too.
+
 A job that's due after the run can't be judged. So a run has to reach every *first deadline*: the end of each ordinary task's first period, and the due time of each job line's first arrival in the last shift. All of the named activity's lines count, even those that arrive after the run, unless they're never due. If the latest is greater than `--ticks`, a last line gives it:
 
     The run is too short: it takes 2,000 ticks to reach every first deadline.
@@ -70,7 +84,7 @@ A scenario is a file like [examples/office.txt](examples/office.txt), or `-` for
 | `job TASK at 0 work 5 every 30` | Work for a confidential task. Without `every`, it arrives once. |
 | `job TASK at 0 work 5 every 30 within 15` | The same, but each arrival is due 15 ticks later. Without `within`, a repeating job is due when it next arrives, and a single job is never due. It changes no schedule. |
 
-Tasks are listed from the highest priority to the lowest, and their first periods all start at tick 0.
+Tasks are listed from the highest priority to the lowest, and their first periods all start at tick 0. A budget holds for each period, so a task can use two periods' budgets back to back. With `budget 3 period 10`, 6 ticks of work that arrive at tick 7 can run from 7 to 12 without a break.
 
 ### A shorter switch
 The scenario's `switch` is the worst case. An activity whose work is lighter can give its own, as in [examples/light-work.txt](examples/light-work.txt):

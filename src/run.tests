@@ -27,6 +27,13 @@ fn steps_of(machine: Machine, policy: Policy, activity: Activity, ticks: Int) ->
   steps
 }
 
+test "a task can use two periods' budgets back to back" {
+  machine = Machine { tasks: [confidential(3, 10)], longest_switch: 1 }
+  activity = Activity { jobs: [Job { task: 0, at: 7, work: 6 }] }
+  expect steps_of(machine, each(Policy.all), activity, 13)[7..]
+    .all(step => step == :confidential(0))
+}
+
 test "every step of a run is the model's" (drawn: Drawn) {
   (machine, activity) = (drawn.machine(), drawn.activity(:first))
   for policy in Policy.all {

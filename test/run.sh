@@ -49,6 +49,12 @@ expect_exit 0 "$PROGRAM" deadlines "$example" light
 expect_exit 1 "$PROGRAM" deadlines "$example" heavy
 expect_text out 'With protection, 100 deadlines are missed.'
 
+example="$(dirname "$0")/../examples/out-of-step.txt"
+expect_exit 0 "$PROGRAM" deadlines "$example" vote --shifts 10
+sed 's/minutes at 0/minutes at 9/' "$example" > moved
+expect_exit 1 "$PROGRAM" deadlines moved vote
+expect_text out 'With protection, 198 deadlines are missed. First: ballots'
+
 sed 's/work 2/work 2 within 1/' office > late
 expect_exit 1 "$PROGRAM" deadlines late vote
 expect_text out 'With protection, 1 deadline is missed. First: ballots, arrived 0, due 1.'
