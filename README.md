@@ -151,7 +151,7 @@ These hold for every machine, every private activity and every tick of the runs 
 - If the run is too short, the length that it asks for is the shortest that reaches every first deadline.
 
 ### Where the proofs stop
-**They don't promise that a task gets its budget, or that a job is done in time.** Protection can make a task miss its deadlines, and so can a shorter switch, even where the scenario's switch misses none. Run `deadlines` on each activity as it really is. [REVIEWS.md](REVIEWS.md) has examples.
+**They don't promise that a task gets its budget, or that a job is done in time.** Protection can make a task miss its deadlines, and so can a shorter switch, even where the scenario's switch misses none, as in [examples/light-but-late.txt](examples/light-but-late.txt). Run `deadlines` on each activity as it really is.
 
 What's kept secret is when the confidential tasks have work, how much, and the activity's switch. Their priorities, budgets and periods, and the scenario's switch, do show in the ordinary tasks' schedule. Confidential tasks aren't hidden from each other.
 

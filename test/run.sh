@@ -49,6 +49,10 @@ expect_exit 0 "$PROGRAM" deadlines "$example" light
 expect_exit 1 "$PROGRAM" deadlines "$example" heavy
 expect_text out 'With protection, 100 deadlines are missed.'
 
+example="$(dirname "$0")/../examples/light-but-late.txt"
+expect_exit 1 "$PROGRAM" deadlines "$example" light
+expect_exit 0 "$PROGRAM" deadlines "$example" heavy
+
 example="$(dirname "$0")/../examples/out-of-step.txt"
 expect_exit 0 "$PROGRAM" deadlines "$example" vote --shifts 10
 sed 's/minutes at 0/minutes at 9/' "$example" > moved
