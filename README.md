@@ -162,4 +162,4 @@ The proofs start once the scenario and options have been read, and end before an
 - That an activity's switch is refused if it's longer than the scenario's.
 - That `within` changes no schedule.
 
-src/model.tests is a slow model of both schedulers, which shares no logic with them. On small generated scenarios, tests compare it with every step of a run (confidential work, cleanup and padding too), every figure, all that `observe` prints, the sentences, charts and table that `compare` prints, and the table, sentences and exit code of `deadlines`. The charts' rulers, and how the report is lined up, have fixed examples. test/large.sh runs the built program at large sizes.
+src/model.tests and src/model_output.tests are a slow model of both schedulers and the reports, which shares no logic with them. On small generated scenarios, tests compare it with every step of a run (confidential work, cleanup and padding too), every figure, all that `observe` prints, the sentences, charts and table that `compare` prints, and the table, sentences and exit code of `deadlines`. The charts' rulers, and how the report is lined up, have fixed examples. test/large.sh runs the built program at large sizes.

@@ -1,10 +1,8 @@
 // These tests run the real main on a simulated machine.
 import server/scenarios { CommandResult, run_command, start_command }
-import ./drawn { Drawn, Which }
-import ./model { Fate }
-import ./processor { Step }
-import ./samples { letter }
-import ./workload { Job }
+import ./drawn { Drawn }
+import ./model
+import ./model_output { drawn_steps, squeezed }
 
 const office: Str = """
   switch 2
@@ -785,32 +783,19 @@ test "a reader that goes away ends the tool with 141" with scenarios {
 
 // The tests below give the commands generated scenarios, and hold what they print to the model.
 
-fn model_steps(drawn: Drawn, policy: Policy, which: Which) -> List<Step> {
-  model.steps_of(drawn.machine(), policy, drawn.activity(which), drawn.ticks)
-}
-
 fn output_of(command: Str, drawn: Drawn) -> Text {
   ended = run_command("{command} --ticks {drawn.ticks}", input: drawn.file())
   expect ended.exit_code == 0 and ended.stderr == ""
   ended.stdout
 }
 
-fn listing(steps: [Step]) -> Text {
-  var lines = "", now = 0
-  for stretch in steps.chunks_by(step => step) {
-    if stretch[0] is :ordinary(id) { lines.add("t{id} {now}-{now + stretch.size - 1}\n") }
-    now += stretch.size
-  }
-
-  lines
-}
-
 test "observe lists exactly the ticks that each ordinary task ran in" (drawn: Drawn)
     with scenarios {
   with_tool(() => {
-    expect output_of("observe - first", drawn) == listing(model_steps(drawn, :protected, :first))
+    expect output_of("observe - first", drawn)
+      == model_output.listing(drawn_steps(drawn, :protected, :first))
     expect output_of("observe - second --unprotected", drawn)
-      == listing(model_steps(drawn, :unprotected, :second))
+      == model_output.listing(drawn_steps(drawn, :unprotected, :second))
   })
 }
 
@@ -820,82 +805,11 @@ test "observe prints the same for any two activities" (drawn: Drawn) with scenar
   })
 }
 
-// The fixed examples check how a report is lined up, so these tests leave that out.
-fn squeezed(report: Str) -> Text {
-  report.lines().map(line => line.words().list().join(" ")).join("\n")
-}
-
-fn table_row(label: Str, drawn: Drawn, figure: fn([Step], [Job]) -> Int) -> Text {
-  var row = copy label
-  for policy in [Policy.unprotected, :protected] {
-    for which in Which.all {
-      row.add(" {figure(model_steps(drawn, policy, which), drawn.activity(which).jobs)}")
-    }
-  }
-
-  row
-}
-
-fn model_table(drawn: Drawn) -> List<Text> {
-  machine = drawn.machine()
-  var rows: List<Text> = [
-    "unprotected unprotected protected protected",
-    "Ticks spent on first second first second",
-  ]
-  for id in 0..machine.tasks.size {
-    own = model.own_step(machine, id)
-    rows.push(table_row("t{id}", drawn, (steps, _) => steps.count(step => step == own)))
-  }
-
-  rows.append([
-    table_row("cleanup for a switch", drawn, (steps, _) => steps.count(step => step == :cleanup)),
-    table_row("padding for unused budget", drawn, (steps, _) => model.padding(machine, steps).0),
-    table_row("padding for a switch", drawn, (steps, _) => model.padding(machine, steps).1),
-    table_row("nothing ready", drawn, (steps, _) => steps.count(step => step == :idle)),
-    "Ticks spent waiting",
-  ])
-
-  for id in 0..machine.tasks.size {
-    rows.push(table_row("t{id}", drawn, (steps, jobs) => model.waited(machine, jobs, steps, id)))
-  }
-
-  rows.push("Ticks lost at the end of a period")
-  rows.push(table_row("ordinary work", drawn, (steps, _) => model.lost_work(machine, steps)))
-  rows
-}
-
 test "compare prints the model's figure in each cell of its table" (drawn: Drawn) with scenarios {
   with_tool(() => {
     sections = output_of("compare - first second", drawn).split_text("\n\n").list()
-    expect squeezed(sections[5]) == model_table(drawn).join("\n")
+    expect squeezed(sections[5]) == model_output.time_table(drawn).join("\n")
   })
-}
-
-// The two rows of each task, and then of the kernel, for the ticks from `from` to just before
-// `end`.
-fn model_chart_rows(drawn: Drawn, policy: Policy, from: Int, end: Int) -> Text {
-  var rows = "\n"
-  for id, task in drawn.machine().tasks {
-    own = model.own_step(drawn.machine(), id)
-    mark = if task.kind == :ordinary { "#" } else { "o" }
-    rows.add("t{id} ")
-    for which in Which.all {
-      shown = model_steps(drawn, policy, which)[from..end]
-      rows.add("{which.name} {shown.map(step => if step == own { mark } else { "." }).join("")}\n")
-    }
-  }
-
-  rows.add("(the kernel) ")
-  for which in Which.all {
-    rows.add("{which.name} ")
-    for step in model_steps(drawn, policy, which)[from..end] {
-      rows.push_char(if step is :cleanup | :padding { letter(step) } else { '.' })
-    }
-
-    rows.add("\n")
-  }
-
-  rows
 }
 
 test "compare draws each step in the tick that it was taken in" (drawn: Drawn, start: u8, more: u8)
@@ -905,8 +819,12 @@ test "compare draws each step in the tick that it was taken in" (drawn: Drawn, s
   with_tool(() => {
     report = output_of("compare - first second --from {from} --width {width}", drawn)
     sections = report.split_text("\n\n").list()
-    expect "{squeezed(sections[1])}\n".contains(model_chart_rows(drawn, :unprotected, from, end))
-    expect "{squeezed(sections[3])}\n".contains(model_chart_rows(drawn, :protected, from, end))
+    expect "{squeezed(sections[1])}\n".contains(
+      model_output.chart_rows(drawn, :unprotected, from, end)
+    )
+    expect "{squeezed(sections[3])}\n".contains(
+      model_output.chart_rows(drawn, :protected, from, end)
+    )
   })
 }
 
@@ -926,8 +844,8 @@ test "compare marks exactly the ticks in which the runs look different" (drawn: 
     with scenarios {
   from = Int(start) % drawn.ticks
   noticed = model.noticed_ticks(
-    model_steps(drawn, :unprotected, :first),
-    model_steps(drawn, :unprotected, :second),
+    drawn_steps(drawn, :unprotected, :first),
+    drawn_steps(drawn, :unprotected, :second),
   )
 
   with_tool(() => {
@@ -937,107 +855,34 @@ test "compare marks exactly the ticks in which the runs look different" (drawn: 
   })
 }
 
-fn model_verdict(drawn: Drawn, policy: Policy) -> Text {
-  (first, second) = (model_steps(drawn, policy, :first), model_steps(drawn, policy, :second))
-  ticks = drawn.ticks.with_noun("tick", "ticks")
-  noticed = model.noticed_ticks(first, second)
-  tick = noticed.first()
-    else return "ordinary tasks see the same schedule and clock readings for {ticks}."
-
-  "ordinary tasks see a difference in {noticed.size} of {ticks}.\nThe first is at tick {tick}, "
-    + "when {who_reads(first[tick])} runs in first and {who_reads(second[tick])} runs in second."
-}
-
-fn who_reads(step: Step) -> Text {
-  if step is :ordinary(id) { "t{id}" } else { "no ordinary task" }
-}
-
-fn model_cost(drawn: Drawn, which: Which) -> Text {
-  padded = model_steps(drawn, :protected, which).count(step => step == :padding)
-  tenths = (2000 * padded + drawn.ticks) / (2 * drawn.ticks)
-  "{padded.with_noun("idle tick", "idle ticks")} ({tenths / 10}.{tenths % 10}%) in {which.name}"
-}
-
-fn model_shortfall_line(drawn: Drawn) -> Text {
-  totals = Which.all.map(which => {
-    model.shortfall(model_steps(drawn, :unprotected, which), model_steps(drawn, :protected, which))
-  })
-
-  if totals == [0, 0] { return "" }
-  ticks = totals.map(total => total.with_noun("tick", "ticks"))
-  "With protection, tasks fall behind by {ticks[0]} in first, and {ticks[1]} in second.\n"
-}
-
 test "compare's sentences give the model's differences and costs" (drawn: Drawn) with scenarios {
   with_tool(() => {
     sections = output_of("compare - first second", drawn).split_text("\n\n").list()
-    expect sections[0] == "Without protection, {model_verdict(drawn, :unprotected)}"
-    expect sections[2] == "With protection, {model_verdict(drawn, :protected)}"
+    expect sections[0] == "Without protection, {model_output.differences(drawn, :unprotected)}"
+    expect sections[2] == "With protection, {model_output.differences(drawn, :protected)}"
     expect sections[6]
-      == "Privacy costs {model_cost(drawn, :first)}, and {model_cost(drawn, :second)}.\n"
-        + model_shortfall_line(drawn)
+      == "Privacy costs {model_output.cost(drawn, :first)}, and {model_output.cost(drawn, :second)}.\n"
+        + model_output.shortfall_line(drawn)
   })
 }
 
 type Shifts = Int where 1 <= it <= 4
 
-fn shifted_activity(drawn: Drawn, shift: Int) -> Activity {
-  var activity = drawn.activity(:first)
-  for edit job in activity.jobs { job.at += shift }
-  activity
-}
-
-// Lengthens the run until no shift leaves a task or a job line unjudged.
-fn model_ticks_needed(drawn: Drawn, shifts: Shifts) -> Int {
-  var ticks: Int = drawn.ticks
-  for shift in 0..shifts {
-    jobs = shifted_activity(drawn, shift).jobs
-    while not model.judges_everything(drawn.machine(), jobs, ticks) { ticks += 1 }
-  }
-
-  ticks
-}
-
-// The jobs of each shift's run.
-fn model_runs(drawn: Drawn, policy: Policy, shifts: Shifts) -> List<List<Fate>> {
-  List.filled_by(shifts, shift => {
-    activity = shifted_activity(drawn, shift)
-    steps = model.steps_of(drawn.machine(), policy, activity, drawn.ticks)
-    model.fates(drawn.machine(), activity.jobs, steps)
-  })
-}
-
-fn model_figures(runs: [List<Fate>], id: Int, ticks: Int) -> Text {
-  own = runs.flat_map(fates => fates.filter(fate => fate.task == id))
-  slowest = if model.slowest(own) is some(took) { "{took}" } else { "-" }
-  "{own.size} {own.count(fate => fate.done is not none)} "
-    + "{own.count(fate => fate.is_missed(ticks))} {slowest}"
-}
-
-fn model_misses(runs: [List<Fate>], ticks: Int) -> Text {
-  missed = runs.sum(fates => fates.count(fate => fate.is_missed(ticks)))
-  count = if missed == 1 { "1 deadline is" } else { "{missed.with_commas()} deadlines are" }
-  for shift, fates in runs {
-    Fate { task, arrived, due: some(due), .. } = model.first_miss(fates, ticks) else continue
-    ending = if runs.size == 1 { "." } else { ", shift {shift}." }
-    return "{count} missed. First: t{task}, arrived {arrived}, due {due}{ending}"
-  }
-
-  "no deadline is missed."
-}
-
 test "deadlines prints the model's table and sentences" (drawn: Drawn, shifts: Shifts)
     with scenarios {
-  (open, hidden) = (model_runs(drawn, :unprotected, shifts), model_runs(drawn, :protected, shifts))
+  (open, hidden) = (
+    model_output.fates_by_shift(drawn, :unprotected, shifts),
+    model_output.fates_by_shift(drawn, :protected, shifts),
+  )
   var expected = "task run jobs done missed slowest\n"
   for id in 0..drawn.machine().tasks.size {
-    expected.add("t{id} unprotected {model_figures(open, id, drawn.ticks)}\n")
-    expected.add("t{id} protected {model_figures(hidden, id, drawn.ticks)}\n")
+    expected.add("t{id} unprotected {model_output.figures(open, id, drawn.ticks)}\n")
+    expected.add("t{id} protected {model_output.figures(hidden, id, drawn.ticks)}\n")
   }
 
-  expected.add("\nWithout protection, {model_misses(open, drawn.ticks)}")
-  expected.add("\nWith protection, {model_misses(hidden, drawn.ticks)}")
-  needed = model_ticks_needed(drawn, shifts)
+  expected.add("\nWithout protection, {model_output.misses(open, drawn.ticks)}")
+  expected.add("\nWith protection, {model_output.misses(hidden, drawn.ticks)}")
+  needed = model_output.ticks_needed(drawn, shifts)
   if needed > drawn.ticks {
     expected.add("\nThe run is too short: it takes {needed} ticks to reach every first deadline.")
   }

@@ -1,6 +1,6 @@
 // A slow model of both schedulers and of the figures in a report, written from README.md and
 // NOTES.md. It keeps no counters, and works everything out from the steps so far. It has to share
-// no code with what it checks.
+// no code with what it checks. model_output.tests turns its figures into what the commands print.
 import ./machine { Machine, TaskId }
 import ./processor { Step }
 import ./run { Policy }
