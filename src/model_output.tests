@@ -137,7 +137,7 @@ fn shifted_activity(drawn: Drawn, shift: Int) -> Activity {
 }
 
 // Lengthens the run until no shift leaves a task or a job line unjudged.
-pub fn ticks_needed(drawn: Drawn, shifts: Size) -> Int {
+fn ticks_needed(drawn: Drawn, shifts: Size) -> Int {
   var ticks: Int = drawn.ticks
   for shift in 0..shifts {
     jobs = shifted_activity(drawn, shift).jobs
@@ -148,7 +148,7 @@ pub fn ticks_needed(drawn: Drawn, shifts: Size) -> Int {
 }
 
 // The jobs of each shift's run.
-pub fn fates_by_shift(drawn: Drawn, policy: Policy, shifts: Size) -> List<List<Fate>> {
+fn fates_by_shift(drawn: Drawn, policy: Policy, shifts: Size) -> List<List<Fate>> {
   List.filled_by(shifts, shift => {
     activity = shifted_activity(drawn, shift)
     steps = model.steps_of(drawn.machine(), policy, activity, drawn.ticks)
@@ -156,14 +156,14 @@ pub fn fates_by_shift(drawn: Drawn, policy: Policy, shifts: Size) -> List<List<F
   })
 }
 
-pub fn figures(runs: [List<Fate>], id: Int, ticks: Int) -> Text {
+fn figures(runs: [List<Fate>], id: Int, ticks: Int) -> Text {
   own = runs.flat_map(fates => fates.filter(fate => fate.task == id))
   slowest = if model.slowest(own) is some(took) { "{took}" } else { "-" }
   "{own.size} {own.count(fate => fate.done is not none)} "
     + "{own.count(fate => fate.is_missed(ticks))} {slowest}"
 }
 
-pub fn misses(runs: [List<Fate>], ticks: Int) -> Text {
+fn misses(runs: [List<Fate>], ticks: Int) -> Text {
   missed = runs.sum(fates => fates.count(fate => fate.is_missed(ticks)))
   count = if missed == 1 { "1 deadline is" } else { "{missed.with_commas()} deadlines are" }
   for shift, fates in runs {
@@ -173,4 +173,29 @@ pub fn misses(runs: [List<Fate>], ticks: Int) -> Text {
   }
 
   "no deadline is missed."
+}
+
+pub fn scoreboard(drawn: Drawn, shifts: Size) -> Text {
+  unprotected = fates_by_shift(drawn, :unprotected, shifts)
+  protected = fates_by_shift(drawn, :protected, shifts)
+  var text = "task run jobs done missed slowest\n"
+  for id in 0..drawn.machine().tasks.size {
+    text.add("t{id} unprotected {figures(unprotected, id, drawn.ticks)}\n")
+    text.add("t{id} protected {figures(protected, id, drawn.ticks)}\n")
+  }
+
+  text.add("\nWithout protection, {misses(unprotected, drawn.ticks)}")
+  text.add("\nWith protection, {misses(protected, drawn.ticks)}")
+  needed = ticks_needed(drawn, shifts)
+  if needed > drawn.ticks {
+    text.add("\nThe run is too short: it takes {needed} ticks to reach every first deadline.")
+  }
+
+  text
+}
+
+pub fn exit_code(drawn: Drawn, shifts: Size) -> Int {
+  protected = fates_by_shift(drawn, :protected, shifts)
+  is_late = protected.any(fates => fates.any(fate => fate.is_missed(drawn.ticks)))
+  if is_late { 1 } else if ticks_needed(drawn, shifts) > drawn.ticks { 4 } else { 0 }
 }

@@ -361,29 +361,10 @@ type Shifts = Int where 1 <= it <= 4
 
 test "deadlines prints the model's table and sentences" (drawn: Drawn, shifts: Shifts)
     with scenarios {
-  (open, hidden) = (
-    model_output.fates_by_shift(drawn, :unprotected, shifts),
-    model_output.fates_by_shift(drawn, :protected, shifts),
-  )
-  var expected = "task run jobs done missed slowest\n"
-  for id in 0..drawn.machine().tasks.size {
-    expected.add("t{id} unprotected {model_output.figures(open, id, drawn.ticks)}\n")
-    expected.add("t{id} protected {model_output.figures(hidden, id, drawn.ticks)}\n")
-  }
-
-  expected.add("\nWithout protection, {model_output.misses(open, drawn.ticks)}")
-  expected.add("\nWith protection, {model_output.misses(hidden, drawn.ticks)}")
-  needed = model_output.ticks_needed(drawn, shifts)
-  if needed > drawn.ticks {
-    expected.add("\nThe run is too short: it takes {needed} ticks to reach every first deadline.")
-  }
-
-  is_late = hidden.any(fates => fates.any(fate => fate.is_missed(drawn.ticks)))
-  exit_code = if is_late { 1 } else if needed > drawn.ticks { 4 } else { 0 }
   with_tool(() => {
     command = "deadlines - first --ticks {drawn.ticks} --shifts {shifts}"
     ended = run_command(command, input: drawn.file())
-    expect squeezed(ended.stdout) == expected
-    expect ended.exit_code == exit_code and ended.stderr == ""
+    expect squeezed(ended.stdout) == model_output.scoreboard(drawn, shifts)
+    expect ended.exit_code == model_output.exit_code(drawn, shifts) and ended.stderr == ""
   })
 }
