@@ -24,6 +24,19 @@ pub const late_minutes: Str = """
   activity holiday
   """
 
+// With protection, mail cuts each of payroll's turns in two.
+pub const split_payroll: Str = """
+  switch 2
+  ordinary mail budget 1 period 8
+  confidential ballots budget 3 period 16
+  ordinary payroll budget 4 period 16
+  activity holiday
+  activity light switch 1
+    job ballots at 0 work 3 every 16
+  activity busy
+    job ballots at 0 work 100
+  """
+
 pub fn with_tool(scene: fn()) {
   scenarios.run(main, autostart: false, files: [("office", office)], scene)
 }
@@ -81,15 +94,20 @@ test "a job that a comment would swallow is refused" with scenarios {
 }
 
 test "wrong input is explained, and exits with 2" with scenarios {
+  no_switch = "confidential ballots budget 3 period 10\nactivity vote\n"
   with_tool(() => {
     expect run_command("observe missing vote") == refusal(`"missing": no such file or folder`)
     expect run_command("observe office party")
       == refusal("the scenario has no activity named party")
     expect run_command("compare office vote party")
       == refusal("the scenario has no activity named party")
+    expect run_command("compare - holiday party", input: split_payroll)
+      == refusal("the scenario has no activity named party")
     expect run_command("observe - vote", input: "\nswitch")
       == refusal("-: line 2: expected `switch TICKS`")
     expect run_command("observe - vote", input: "activity vote")
+      == refusal("-: there's no switch line, such as `switch 2`")
+    expect run_command("observe - vote", input: no_switch)
       == refusal("-: there's no switch line, such as `switch 2`")
     expect run_command("observe office vote --ticks 0").exit_code == 2
     expect run_command("deadlines office party")

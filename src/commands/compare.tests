@@ -1,7 +1,7 @@
 // Runs `hush compare` on a simulated machine.
 import server/scenarios { CommandResult, run_command }
 import ../drawn { Drawn }
-import ../main { late_minutes, office, output_of, with_tool }
+import ../main { late_minutes, office, output_of, split_payroll, with_tool }
 import ../model
 import ../model_output { drawn_steps, squeezed }
 
@@ -248,6 +248,61 @@ test "compare gives each activity its own switch" with scenarios {
   })
 }
 
+test "the time that a shorter switch saves is padded, if no work can use it" with scenarios {
+  expected = """
+    Without protection, ordinary tasks see a difference in 2 of 20 ticks.
+    The first is at tick 5, when no ordinary task runs in busy and payroll runs in light.
+
+                         0         10
+    mail          busy   #.......#.......#...
+                  light  #.......#.......#...
+    ballots       busy   .ooo.............ooo
+                  light  .ooo.............ooo
+    payroll       busy   ......##.##.........
+                  light  .....###.#..........
+    (the kernel)  busy   ....~~..............
+                  light  ....~...............
+    (noticed at)              ^    ^
+
+    With protection, ordinary tasks see the same schedule and clock readings for 20 ticks.
+
+                         0         10
+    mail          busy   #.......#.......#...
+                  light  #.......#.......#...
+    ballots       busy   .ooo.............ooo
+                  light  .ooo.............ooo
+    payroll       busy   ......##.##.........
+                  light  ......##.##.........
+    (the kernel)  busy   ....~~..............
+                  light  ....~=..............
+
+    # ordinary task   o confidential task   ~ cleanup   = padding   . not running
+
+                                       unprotected  unprotected  protected  protected
+    Ticks spent on                            busy        light       busy      light
+      mail                                       3            3          3          3
+      ballots                                    6            6          6          6
+      payroll                                    4            4          4          4
+      cleanup for a switch                       2            1          2          1
+      padding for unused budget                  0            0          0          0
+      padding for a switch                       0            0          0          1
+      nothing ready                              5            6          5          5
+    Ticks spent waiting
+      mail                                       0            0          0          0
+      ballots                                   14            2         14          2
+      payroll                                   11           10         11         11
+    Ticks lost at the end of a period
+      ordinary work                              0            0          0          0
+
+    Privacy costs 0 idle ticks (0.0%) in busy, and 1 idle tick (5.0%) in light.
+
+    """
+  with_tool(() => {
+    expect run_command("compare - busy light --ticks 20", input: split_payroll)
+      == CommandResult { stdout: expected }
+  })
+}
+
 test "--from and --width choose the ticks to draw, up to the end of the run" with scenarios {
   with_tool(() => {
     expect run_command("compare office quiet vote --from 6 --width 3").stdout
@@ -255,6 +310,61 @@ test "--from and --width choose the ticks to draw, up to the end of the run" wit
     expect run_command("compare office quiet vote --from 5 --ticks 7").stdout
       .contains("5\nmail          quiet  .#\n")
     expect run_command("compare office quiet vote --from 7 --ticks 7").exit_code == 2
+  })
+}
+
+test "the figures are of the whole run, whichever ticks are drawn" with scenarios {
+  command = "compare - holiday light --ticks 32 --from 15 --width 12"
+  expected = """
+    Without protection, ordinary tasks see a difference in 16 of 32 ticks.
+    The first is at tick 1, when payroll runs in holiday and no ordinary task runs in light.
+
+                           15        25
+    mail          holiday  .#.......#..
+                  light    .#.......#..
+    ballots       holiday  ............
+                  light    ..ooo.......
+    payroll       holiday  ..####......
+                  light    ......###.#.
+    (the kernel)  holiday  ............
+                  light    .....~......
+    (noticed at)             ^^^^^^^ ^
+
+    With protection, ordinary tasks see the same schedule and clock readings for 32 ticks.
+
+                           15        25
+    mail          holiday  .#.......#..
+                  light    .#.......#..
+    ballots       holiday  ............
+                  light    ..ooo.......
+    payroll       holiday  .......##.##
+                  light    .......##.##
+    (the kernel)  holiday  ..=====.....
+                  light    .....~=.....
+
+    # ordinary task   o confidential task   ~ cleanup   = padding   . not running
+
+                                       unprotected  unprotected  protected  protected
+    Ticks spent on                         holiday        light    holiday      light
+      mail                                       4            4          4          4
+      ballots                                    0            6          0          6
+      payroll                                    8            8          8          8
+      cleanup for a switch                       0            2          0          2
+      padding for unused budget                  0            0          6          0
+      padding for a switch                       0            0          4          2
+      nothing ready                             20           12         10         10
+    Ticks spent waiting
+      mail                                       0            0          0          0
+      ballots                                    0            2          0          2
+      payroll                                    2           12         14         14
+    Ticks lost at the end of a period
+      ordinary work                              0            0          0          0
+
+    Privacy costs 10 idle ticks (31.3%) in holiday, and 2 idle ticks (6.3%) in light.
+
+    """
+  with_tool(() => {
+    expect run_command(command, input: split_payroll) == CommandResult { stdout: expected }
   })
 }
 

@@ -123,6 +123,24 @@ test "jobs are worked on in order of arrival, whenever they're due" with scenari
   })
 }
 
+test "a job can meet its deadline on two periods' budgets" with scenarios {
+  plan = "switch 1 # a note\r\nconfidential ballots budget 3 period 10 # a note\r\n"
+    + "activity vote # a note\r\n  job ballots at 7 work 6 within 6 # a note\r\n"
+  expected = """
+    task     run          jobs  done  missed  slowest
+    ballots  unprotected     1     1       0        6
+    ballots  protected       1     1       0        6
+
+    Without protection, no deadline is missed.
+    With protection, no deadline is missed.
+
+    """
+  with_tool(() => {
+    expect run_command("deadlines - vote --ticks 13", input: plan)
+      == CommandResult { stdout: expected }
+  })
+}
+
 test "a miss without protection doesn't change the exit code" with scenarios {
   plan = """
     switch 2
@@ -262,6 +280,29 @@ test "a run has to reach each ordinary period, and the named activity's jobs in 
       == CommandResult { exit_code: 4, stdout: cut_short }
     expect run_command("deadlines - vote --ticks 13 --shifts 3", input: plan).exit_code == 0
     expect run_command("deadlines - vote --ticks 12", input: plan).exit_code == 0
+  })
+}
+
+test "a first deadline above 2^56 is given exactly" with scenarios {
+  plan = """
+    switch 1
+    confidential ballots budget 3 period 10
+    activity vote
+      job ballots at 72057594037927936 work 1 within 1
+    """
+  expected = """
+    task     run          jobs  done  missed  slowest
+    ballots  unprotected     0     0       0        -
+    ballots  protected       0     0       0        -
+
+    Without protection, no deadline is missed.
+    With protection, no deadline is missed.
+    The run is too short: it takes 72,057,594,037,927,937 ticks to reach every first deadline.
+
+    """
+  with_tool(() => {
+    expect run_command("deadlines - vote --ticks 10", input: plan)
+      == CommandResult { exit_code: 4, stdout: expected }
   })
 }
 

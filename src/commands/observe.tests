@@ -1,7 +1,7 @@
 // Runs `hush observe` on a simulated machine.
 import server/scenarios { CommandResult, run_command }
 import ../drawn { Drawn }
-import ../main { office, output_of, with_tool }
+import ../main { office, output_of, split_payroll, with_tool }
 import ../model_output { drawn_steps }
 
 test "observe lists the same readings for each activity" with scenarios {
@@ -45,6 +45,24 @@ test "a shorter switch lets an ordinary task start sooner, but only without prot
       expect run_command("observe - {activity} --ticks 24", input: above)
         == CommandResult { stdout: "payroll 7-9\npayroll 19-21\n" }
     }
+  })
+}
+
+test "a turn that's interrupted or cut short is listed the same for each activity" with scenarios {
+  expected = """
+    mail 0-0
+    payroll 6-7
+    mail 8-8
+    payroll 9-10
+    mail 16-16
+    payroll 22-23
+    mail 24-24
+    payroll 25-25
+
+    """
+  with_tool(() => {
+    expect run_command("observe - {each("holiday", "light")} --ticks 26", input: split_payroll)
+      == CommandResult { stdout: expected }
   })
 }
 
