@@ -1,10 +1,9 @@
 // Runs two private activities side by side, to see whether ordinary tasks can tell them apart.
+import ./busiest { BusiestRun, busiest_step }
 import ./machine { Machine, TaskId, Ticks }
-import ./processor { Processor, Step, runs }
-import ./protected { busiest_run, busiest_step }
+import ./processor { Step, runs }
 import ./run { Policy, Run }
 import ./tally { Tally }
-import ./unprotected
 import ./workload { Activity }
 
 pub data Side { run: Run, tally: Tally }
@@ -171,15 +170,14 @@ pub fn compare(
 
   var open = Pair(machine, :unprotected, first, second)
   var hidden = Pair(machine, :protected, first, second)
-  var busiest = Processor(machine, machine.longest_switch)
-  all_busy = machine.tasks.map(_ => true)
+  var busiest = BusiestRun(machine)
   for tick in 0..ticks {
     invariant open.simulates(machine, :unprotected, first, second)
     invariant hidden.simulates(machine, :protected, first, second)
     invariant open.first.run.processor().now == tick and hidden.first.run.processor().now == tick
-    invariant busiest.machine == machine and busiest.history == busiest_run(machine, tick)
+    invariant busiest.processor.machine == machine and busiest.processor.now == tick
 
-    step = unprotected.tick(edit busiest, all_busy)
+    step = busiest.tick()
     watch(tick, open.tick(step), hidden.tick(step))
   }
 

@@ -1,8 +1,8 @@
 // What the protected scheduler promises of each step. The rules read none of its counters, so that
 // they can be claimed of a whole run, and so that a slip in the code can't change them too.
+import ./busiest { busiest_run, busiest_step }
 import ./machine { Kind, Machine, Ticks }
 import ./processor { Step, cleanup_due, used_this_period }
-import ./protected { busiest_run, busiest_step }
 import ./unprotected { is_ready }
 
 // All that a scheduler has to go on in a tick. `switch` is the activity's, and `has_work` says

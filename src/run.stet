@@ -1,7 +1,8 @@
 // One run of a machine: a scheduler, and the private activity that it's given.
+import ./busiest { busiest_step }
 import ./machine { Machine, Ticks }
 import ./processor { Processor, Step, cleanup_due, runs }
-import ./protected { Kernel, busiest_step }
+import ./protected { Kernel }
 import ./rules { Situation }
 import ./unprotected
 import ./workload { Activity, Job, Workload, arrived_by }

@@ -1,7 +1,7 @@
 // Measures where a run's time goes.
+import ./busiest { busiest_step }
 import ./machine { Machine, TaskId, Ticks }
 import ./processor { Step, runs, used_this_period }
-import ./protected { busiest_step }
 import ./run { Run, who_has_work }
 import ./workload { Job }
 

@@ -1,18 +1,13 @@
-import ./processor { Processor }
+import ./busiest { BusiestRun }
 import ./run { Policy }
 import ./samples { confidential, ordinary }
-import ./unprotected
 import ./workload { Activity, Job }
 
 fn measure(machine: Machine, policy: Policy, jobs: [Job], ticks: Int) -> (Tally, Run) {
   var run = Run(machine, policy, Activity { jobs })
   var tally = Tally(machine)
-  var busiest = Processor(machine, machine.longest_switch)
-  all_busy = machine.tasks.map(_ => true)
-  for _ in 0..ticks {
-    _ = tally.measure_tick(edit run, unprotected.tick(edit busiest, all_busy))
-  }
-
+  var busiest = BusiestRun(machine)
+  for _ in 0..ticks { _ = tally.measure_tick(edit run, busiest.tick()) }
   (tally, run)
 }
 

@@ -1,0 +1,73 @@
+// The *busiest run* is what the unprotected scheduler does when every confidential task always has
+// work, and the switch is the machine's longest. It depends only on the declarations, so ordinary
+// tasks learn nothing from being given its ticks.
+import ./machine { Machine }
+import ./processor { Processor, Step, cleanup_due }
+import ./unprotected
+
+// The first steps of the busiest run.
+pub spec fn busiest_run(machine: Machine, ticks: Int) -> [Step] {
+  claim result.size == max(ticks, 0)
+
+  if ticks <= 0 { return [] }
+  before = busiest_run(machine, ticks - 1)
+  before + [
+    unprotected.step_after(machine, machine.longest_switch, before, machine.tasks.map(_ => true)),
+  ]
+}
+
+pub spec fn busiest_step(machine: Machine, tick: Int) -> Step {
+  unprotected.step_after(
+    machine,
+    machine.longest_switch,
+    busiest_run(machine, tick),
+    machine.tasks.map(_ => true),
+  )
+}
+
+// Plays the busiest run on counters of its own. It never hears about real work.
+pub type BusiestRun { pub readonly processor: Processor, all_busy: List<Bool> }
+  claim @all_busy == @processor.machine.tasks.map(_ => true)
+  claim @processor.switch == @processor.machine.longest_switch
+  claim @processor.history == busiest_run(@processor.machine, @processor.now)
+
+pub fn BusiestRun.new(machine: Machine) -> BusiestRun {
+  BusiestRun {
+    processor: Processor(machine, machine.longest_switch),
+    all_busy: machine.tasks.map(_ => true),
+  }
+}
+
+// Plays the next tick, and returns its step.
+pub fn BusiestRun.tick(edit self) -> Step {
+  spec start = (old @processor)
+  claim @processor.machine == start.machine and @processor.now == start.now + 1
+  claim result == busiest_step(start.machine, start.now) and start.allows(result)
+
+  unprotected.tick(edit @processor, @all_busy)
+}
+
+// Plays the next tick, unless it's an ordinary task's.
+pub fn BusiestRun.tick_unless_ordinary(edit self) {
+  spec start = (old @processor)
+  claim @processor.machine == start.machine
+  claim @processor.now
+    == start.now + if busiest_step(start.machine, start.now) is :ordinary(_) { 0 } else { 1 }
+
+  step = unprotected.next_step(@processor, @all_busy)
+  if step is not :ordinary(_) { @processor.execute(step) }
+}
+
+// The busiest run has no ordinary tick until it has had time for the cleanup that's due.
+pub proof fn cleanup_comes_first(machine: Machine, from: Int, to: Int) {
+  require from >= 0
+
+  spec due = cleanup_due(busiest_run(machine, from), machine.longest_switch)
+  claim if from <= to {
+    cleanup_due(busiest_run(machine, to), machine.longest_switch) >= due - (to - from)
+  }
+
+  claim if from <= to and busiest_step(machine, to) is :ordinary(_) { to - from >= due }
+
+  if from < to { cleanup_comes_first(machine, from, to - 1) }
+}
