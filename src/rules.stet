@@ -41,7 +41,7 @@ pub spec fn Situation.departs_only_to_hide(self, step: Step) -> Bool {
     or @before != busiest_run(@machine, @before.size)
     or (busiest is :confidential(id) and @has_work.get(id) != true)
     or (busiest is :cleanup
-      and @has_saved_time()
+      and is_saved_time(@machine, @switch, @before)
       and (cleanup_due(@before, @switch) == 0 or step is :confidential(_)))
 }
 
@@ -71,15 +71,15 @@ pub spec fn Situation.works_only_in_spare_time(self, step: Step) -> Bool {
 spec fn Situation.must_switch(self) -> Bool {
   cleanup_due(@before, @switch) > 0
     and is_ordinary_task_next(@machine, @before)
-    and not @has_saved_time()
+    and not is_saved_time(@machine, @switch, @before)
 }
 
 // The activity has a shorter switch, and this tick starts with less cleanup owed than it does in
 // the busiest run.
-spec fn Situation.has_saved_time(self) -> Bool {
-  @switch < @machine.longest_switch
-    and cleanup_due(@before, @switch)
-      < cleanup_due(busiest_run(@machine, @before.size), @machine.longest_switch)
+pub spec fn is_saved_time(machine: Machine, switch: Ticks, before: [Step]) -> Bool {
+  switch < machine.longest_switch
+    and cleanup_due(before, switch)
+      < cleanup_due(busiest_run(machine, before.size), machine.longest_switch)
 }
 
 // An ordinary task is due before one more tick of work could be done and cleaned up.
