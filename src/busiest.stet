@@ -2,7 +2,7 @@
 // work, and the switch is the machine's longest. It depends only on the declarations, so ordinary
 // tasks learn nothing from being given its ticks.
 import ./machine { Machine }
-import ./processor { Processor, Step, cleanup_due }
+import ./processor { Processor, Step, cleanup_owed_after }
 import ./unprotected
 
 // The first steps of the busiest run.
@@ -58,16 +58,16 @@ pub fn BusiestRun.tick_unless_ordinary(edit self) {
   if step is not :ordinary(_) { @processor.execute(step) }
 }
 
-// The busiest run has no ordinary tick until it has had time for the cleanup that's due.
+// The busiest run has no ordinary tick until it has had time for the cleanup that's owed.
 pub proof fn cleanup_comes_first(machine: Machine, from: Int, to: Int) {
   require from >= 0
 
-  spec due = cleanup_due(busiest_run(machine, from), machine.longest_switch)
+  spec owed = cleanup_owed_after(busiest_run(machine, from), machine.longest_switch)
   claim if from <= to {
-    cleanup_due(busiest_run(machine, to), machine.longest_switch) >= due - (to - from)
+    cleanup_owed_after(busiest_run(machine, to), machine.longest_switch) >= owed - (to - from)
   }
 
-  claim if from <= to and busiest_step(machine, to) is :ordinary(_) { to - from >= due }
+  claim if from <= to and busiest_step(machine, to) is :ordinary(_) { to - from >= owed }
 
   if from < to { cleanup_comes_first(machine, from, to - 1) }
 }

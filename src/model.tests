@@ -44,22 +44,22 @@ fn ready_steps(machine: Machine, jobs: [Job], before: [Step]) -> List<Step> {
   ready
 }
 
-fn cleanup_left(machine: Machine, activity: Activity, steps: [Step]) -> Int {
+fn cleanup_owed_after(machine: Machine, activity: Activity, steps: [Step]) -> Int {
   most = activity.switch else machine.longest_switch
-  var left = 0
+  var owed = 0
   for step in steps {
-    if step is :confidential(_) and left < most { left += 1 }
-    if step is :cleanup { left -= 1 }
+    if step is :confidential(_) and owed < most { owed += 1 }
+    if step is :cleanup { owed -= 1 }
   }
 
-  left
+  owed
 }
 
 fn unprotected_run(machine: Machine, activity: Activity, ticks: Int) -> List<Step> {
   var steps = List<Step>()
   for _ in 0..ticks {
     first = ready_steps(machine, activity.jobs, steps).first() else :idle
-    must_clean = first is not :confidential(_) and cleanup_left(machine, activity, steps) > 0
+    must_clean = first is not :confidential(_) and cleanup_owed_after(machine, activity, steps) > 0
     steps.push(if must_clean { :cleanup } else { first })
   }
 
@@ -89,9 +89,9 @@ fn protected_step(machine: Machine, activity: Activity, before: [Step], busiest:
   now = before.size
   if busiest[now] is :ordinary(_) { return busiest[now] }
 
-  owed = cleanup_left(machine, activity, before)
+  owed = cleanup_owed_after(machine, activity, before)
   is_lighter = activity.switch is some(own) and own < machine.longest_switch
-  has_saved_time = is_lighter and owed < cleanup_left(machine, Activity {}, busiest[..now])
+  has_saved_time = is_lighter and owed < cleanup_owed_after(machine, Activity {}, busiest[..now])
 
   // Only saved time and unused budget are handed down, and there's no budget left above an ordinary
   // task that's next in line.
@@ -100,7 +100,7 @@ fn protected_step(machine: Machine, activity: Activity, before: [Step], busiest:
 
   ready = ready_steps(machine, activity.jobs, before)
   if ready.first_where(step => step is :confidential(_)) is some(work) {
-    cleanup = cleanup_left(machine, activity, before + [work])
+    cleanup = cleanup_owed_after(machine, activity, before + [work])
     if not busiest[now + 1..now + 1 + cleanup].any(step => step is :ordinary(_)) { return work }
   }
 

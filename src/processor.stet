@@ -30,13 +30,13 @@ pub type Processor {
   pub readonly switch: Ticks,  // The most cleanup that the work in this run can leave.
   pub readonly accounts: List<Account>,
   pub readonly now: Ticks,
-  pub readonly dirty: Ticks,  // The cleanup that's needed before an ordinary task can run.
+  pub readonly cleanup_owed: Ticks,  // It has to be done before an ordinary task can run.
   next_refill: Int,  // No period ends before this, so most ticks needn't visit the accounts.
   pub readonly history: ProofOnly<List<Step>>,
 }
   claim @history.size == @now and @accounts.size == @machine.tasks.size
   claim @switch <= @machine.longest_switch
-  claim @dirty == cleanup_due(@history, @switch)
+  claim @cleanup_owed == cleanup_owed_after(@history, @switch)
   claim every id, task in @machine.tasks {
     @accounts[id].period_end == @now - @now % task.period + task.period
   }
@@ -58,11 +58,11 @@ pub spec fn runs(step: Step, id: Int, kind: Kind) -> Bool {
 }
 
 // Each tick of confidential work leaves one more tick of cleanup, up to `switch`.
-pub spec fn cleanup_due(history: [Step], switch: Ticks) -> Int {
+pub spec fn cleanup_owed_after(history: [Step], switch: Ticks) -> Int {
   claim result <= switch
 
   last = history.last() else return 0
-  before = cleanup_due(history[..history.size - 1], switch)
+  before = cleanup_owed_after(history[..history.size - 1], switch)
   match last {
     :confidential(_) => min(before + 1, switch)
     :cleanup => before - 1
@@ -74,7 +74,15 @@ pub fn Processor.new(machine: Machine, switch: Ticks) -> Processor {
   require switch <= machine.longest_switch
 
   accounts = machine.tasks.map(task => Account { left: task.budget, period_end: task.period })
-  Processor { machine, switch, accounts, now: 0, dirty: 0, next_refill: 0, history: proof_only([]) }
+  Processor {
+    machine,
+    switch,
+    accounts,
+    now: 0,
+    cleanup_owed: 0,
+    next_refill: 0,
+    history: proof_only([]),
+  }
 }
 
 pub fn Processor.has_budget(self, id: TaskId, kind: Kind) -> Bool {
@@ -89,14 +97,14 @@ pub fn Processor.is_ready(self, id: TaskId, has_work: [Bool]) -> Bool {
 
 pub spec fn Processor.allows(self, step: Step) -> Bool {
   match step {
-    :ordinary(id) => @has_budget(id, :ordinary) and @dirty == 0
+    :ordinary(id) => @has_budget(id, :ordinary) and @cleanup_owed == 0
     :confidential(id) => @has_budget(id, :confidential)
-    :cleanup => @dirty > 0
+    :cleanup => @cleanup_owed > 0
     :padding | :idle => true
   }
 }
 
-pub fn Processor.dirty_after_work(self) -> Ticks { min(@dirty + 1, @switch) }
+pub fn Processor.cleanup_owed_after_work(self) -> Ticks { min(@cleanup_owed + 1, @switch) }
 
 // Spends one tick on the step, and refills the budget of each task whose period that ends.
 pub fn Processor.execute(edit self, step: Step) {
@@ -110,15 +118,15 @@ pub fn Processor.execute(edit self, step: Step) {
   }
 
   // **A clean switch.** An ordinary task never finds what confidential work left behind.
-  claim if step is :ordinary(_) { cleanup_due(old @history, @switch) == 0 }
+  claim if step is :ordinary(_) { cleanup_owed_after(old @history, @switch) == 0 }
 
   match step {
     :ordinary(id) => @accounts[id].left -= 1
     :confidential(id) => {
-      @dirty = @dirty_after_work()
+      @cleanup_owed = @cleanup_owed_after_work()
       @accounts[id].left -= 1
     }
-    :cleanup => @dirty -= 1
+    :cleanup => @cleanup_owed -= 1
     :padding | :idle => {}
   }
 

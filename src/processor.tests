@@ -27,11 +27,11 @@ test "confidential work leaves cleanup, up to the longest switch" {
   var processor = two_tasks(longest_switch: 2, switch: 2)
   for expected in [1, 2, 2] {
     processor.execute(:confidential(0))
-    expect processor.dirty == expected
+    expect processor.cleanup_owed == expected
   }
 
   processor.execute(:cleanup)
-  expect processor.dirty == 1
+  expect processor.cleanup_owed == 1
 }
 
 test "a shorter switch limits the cleanup, however long the work goes on" {
@@ -39,6 +39,6 @@ test "a shorter switch limits the cleanup, however long the work goes on" {
   var processor = two_tasks(longest_switch: 2, switch: switch)
   for _ in 0..3 {
     processor.execute(:confidential(0))
-    expect processor.dirty == switch
+    expect processor.cleanup_owed == switch
   }
 }

@@ -10,7 +10,7 @@
 // handed down too.
 import ./busiest { BusiestRun, busiest_run, busiest_step, cleanup_comes_first }
 import ./machine { Machine, Ticks }
-import ./processor { Processor, Step, cleanup_due, used_this_period }
+import ./processor { Processor, Step, cleanup_owed_after, used_this_period }
 import ./rules { Situation, has_budget, is_ordinary_task_next, is_saved_time }
 import ./saved_time { SavedTime }
 
@@ -25,7 +25,7 @@ pub type Kernel {
   claim every tick in @processor.now..@scout.processor.now {
     busiest_step(@processor.machine, tick) is not :ordinary(_)
   }
-  claim @processor.now + @processor.dirty <= @scout.processor.now
+  claim @processor.now + @processor.cleanup_owed <= @scout.processor.now
   claim keeps_ordinary_ticks(@processor.machine, @processor.history)
   claim @saved_time.is_level_with(@processor)
 
@@ -68,7 +68,8 @@ pub fn Kernel.tick(edit self, has_work: [Bool]) -> Step {
   gap = @scout.processor.now - @processor.now
 
   // The scout has either seen past any cleanup, or stopped at an ordinary tick.
-  prove gap >= start.dirty + 2 or busiest_step(start.machine, @scout.processor.now) is :ordinary(_)
+  prove gap >= start.cleanup_owed + 2
+    or busiest_step(start.machine, @scout.processor.now) is :ordinary(_)
   step = if gap == 0 {
     @scout.tick()
   } else if must_switch(@processor, @saved_time) {
@@ -94,11 +95,11 @@ pub fn Kernel.tick(edit self, has_work: [Bool]) -> Step {
 fn must_switch(processor: Processor, saved_time: SavedTime) -> Bool {
   proved require saved_time.is_level_with(processor)
   claim result
-    == (processor.dirty > 0
+    == (processor.cleanup_owed > 0
       and is_ordinary_task_next(processor.machine, processor.history)
       and not is_saved_time(processor.machine, processor.switch, processor.history))
 
-  if processor.dirty == 0 or saved_time.includes_next_tick(processor) { return false }
+  if processor.cleanup_owed == 0 or saved_time.includes_next_tick(processor) { return false }
   first = processor.accounts.find_where(account => account.left > 0) else return false
   processor.machine.tasks[first].kind == :ordinary
 }
@@ -109,21 +110,21 @@ fn fill_gap(processor: Processor, has_work: [Bool], ticks_after: Ticks) -> Step 
   claim processor.allows(result) and result is not :ordinary(_)
   spec situation = situation_of(processor, has_work)
   claim (result is :confidential(_))
-    == (situation.has_ready(:confidential) and processor.dirty_after_work() <= ticks_after)
+    == (situation.has_ready(:confidential) and processor.cleanup_owed_after_work() <= ticks_after)
   claim situation.keeps_priorities(result) and situation.names_padding(result)
-  claim if result is :padding | :idle { processor.dirty == 0 }
+  claim if result is :padding | :idle { processor.cleanup_owed == 0 }
 
   var is_anyone_ready = false
   for id, task in processor.machine.tasks {
     if not processor.is_ready(id, has_work) { continue }
-    if task.kind == :confidential and processor.dirty_after_work() <= ticks_after {
+    if task.kind == :confidential and processor.cleanup_owed_after_work() <= ticks_after {
       return :confidential(id)
     }
 
     is_anyone_ready = true
   }
 
-  if processor.dirty > 0 { :cleanup } else if is_anyone_ready { :padding } else { :idle }
+  if processor.cleanup_owed > 0 { :cleanup } else if is_anyone_ready { :padding } else { :idle }
 }
 
 spec fn situation_of(processor: Processor, has_work: [Bool]) -> Situation {
@@ -153,7 +154,7 @@ proof fn ordinary_budgets_agree(machine: Machine, history: [Step]) {
 
 proof fn shorter_switch_leaves_less(history: [Step], shorter: Ticks, longer: Ticks) {
   require shorter <= longer
-  claim cleanup_due(history, shorter) <= cleanup_due(history, longer)
+  claim cleanup_owed_after(history, shorter) <= cleanup_owed_after(history, longer)
 
   if history.size > 0 {
     shorter_switch_leaves_less(history[..history.size - 1], shorter, longer)

@@ -2,7 +2,7 @@
 // they can be claimed of a whole run, and so that a slip in the code can't change them too.
 import ./busiest { busiest_run, busiest_step }
 import ./machine { Kind, Machine, Ticks }
-import ./processor { Step, cleanup_due, used_this_period }
+import ./processor { Step, cleanup_owed_after, used_this_period }
 import ./unprotected { is_ready }
 
 // All that a scheduler has to go on in a tick. `switch` is the activity's, and `has_work` says
@@ -42,7 +42,7 @@ pub spec fn Situation.departs_only_to_hide(self, step: Step) -> Bool {
     or (busiest is :confidential(id) and @has_work.get(id) != true)
     or (busiest is :cleanup
       and is_saved_time(@machine, @switch, @before)
-      and (cleanup_due(@before, @switch) == 0 or step is :confidential(_)))
+      and (cleanup_owed_after(@before, @switch) == 0 or step is :confidential(_)))
 }
 
 // **No needless padding.** An ordinary task only waits through a tick that busy confidential tasks
@@ -69,7 +69,7 @@ pub spec fn Situation.works_only_in_spare_time(self, step: Step) -> Bool {
 
 // Cleanup for an ordinary task that's next in line comes before lower work, except in saved time.
 spec fn Situation.must_switch(self) -> Bool {
-  cleanup_due(@before, @switch) > 0
+  cleanup_owed_after(@before, @switch) > 0
     and is_ordinary_task_next(@machine, @before)
     and not is_saved_time(@machine, @switch, @before)
 }
@@ -78,24 +78,24 @@ spec fn Situation.must_switch(self) -> Bool {
 // the busiest run.
 pub spec fn is_saved_time(machine: Machine, switch: Ticks, before: [Step]) -> Bool {
   switch < machine.longest_switch
-    and cleanup_due(before, switch)
-      < cleanup_due(busiest_run(machine, before.size), machine.longest_switch)
+    and cleanup_owed_after(before, switch)
+      < cleanup_owed_after(busiest_run(machine, before.size), machine.longest_switch)
 }
 
 // An ordinary task is due before one more tick of work could be done and cleaned up.
 spec fn Situation.is_too_late_to_work(self) -> Bool {
-  cleanup = min(cleanup_due(@before, @switch) + 1, @switch)
+  cleanup = min(cleanup_owed_after(@before, @switch) + 1, @switch)
   any tick in @before.size..=@before.size + cleanup { busiest_step(@machine, tick) is :ordinary(_) }
 }
 
 // No tick is wasted while there's cleanup to do, since what's left could hold back work later.
 pub spec fn Situation.cleans_up_first(self, step: Step) -> Bool {
-  step is not :padding | :idle or cleanup_due(@before, @switch) == 0
+  step is not :padding | :idle or cleanup_owed_after(@before, @switch) == 0
 }
 
 // Time that a shorter switch has saved is never passed off as cleanup.
 pub spec fn Situation.cleans_only_what_is_owed(self, step: Step) -> Bool {
-  step is not :cleanup or cleanup_due(@before, @switch) > 0
+  step is not :cleanup or cleanup_owed_after(@before, @switch) > 0
 }
 
 // A tick that's lost while any task is ready is reported as padding, and no other tick is.

@@ -1,7 +1,7 @@
 // One run of a machine: a scheduler, and the private activity that it's given.
 import ./busiest { busiest_step }
 import ./machine { Machine, Ticks }
-import ./processor { Processor, Step, cleanup_due, runs }
+import ./processor { Processor, Step, cleanup_owed_after, runs }
 import ./protected { Kernel }
 import ./rules { Situation }
 import ./unprotected
@@ -23,7 +23,7 @@ pub type Run {
   // The cleanup that's owed is never more than the activity's switch. If it gives none, it has the
   // machine's.
   claim if @activity.switch is some(own) {
-    @processor().switch == own and @processor().dirty <= own
+    @processor().switch == own and @processor().cleanup_owed <= own
   } else {
     @processor().switch == @processor().machine.longest_switch
   }
@@ -139,7 +139,8 @@ pub proof fn cleanup_is_brief(run: Run, from: Ticks, to: Ticks) {
   require from < to <= history.size, every tick in from..to { history[tick] == :cleanup }
 
   claim to - from <= switch
-  claim cleanup_due(history[..to], switch) == cleanup_due(history[..from], switch) - (to - from)
+  claim cleanup_owed_after(history[..to], switch)
+    == cleanup_owed_after(history[..from], switch) - (to - from)
 
   if to - from > 1 { cleanup_is_brief(run, from, to - 1) }
 }

@@ -27,7 +27,7 @@ pub spec fn SavedTime.is_level_with(self, processor: Processor) -> Bool {
 pub fn SavedTime.includes_next_tick(self, processor: Processor) -> Bool {
   proved require @is_level_with(processor)
 
-  self is :shorter_switch(busiest) and processor.dirty < busiest.processor.dirty
+  self is :shorter_switch(busiest) and processor.cleanup_owed < busiest.processor.cleanup_owed
 }
 
 // Keeps up with a run that has just spent a tick.
