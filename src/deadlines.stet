@@ -122,7 +122,7 @@ fn score_run(edit run: Run, jobs: [Job], ticks: Ticks, shift: Ticks) -> List<Sco
   claim result.size == machine.tasks.size
   claim every id, score in result { score.outcomes == outcomes_in(run, shift, id) }
 
-  var ledgers = open_ledgers(run, jobs, ticks, shift)
+  var ledgers = new_ledgers(run, jobs, ticks, shift)
   for now in 0..ticks {
     invariant run.simulates(machine, (old run).policy(), (old run).activity)
       and run.processor().now == now
@@ -153,7 +153,7 @@ fn score_run(edit run: Run, jobs: [Job], ticks: Ticks, shift: Ticks) -> List<Sco
   scores
 }
 
-fn open_ledgers(run: Run, jobs: [Job], ticks: Ticks, shift: Ticks) -> List<Ledger> {
+fn new_ledgers(run: Run, jobs: [Job], ticks: Ticks, shift: Ticks) -> List<Ledger> {
   proved require run.activity.jobs == jobs and run.processor().now == 0
   claim result.size == run.processor().machine.tasks.size
   claim every id, ledger in result { follows(ledger, run, id, ticks, shift) }

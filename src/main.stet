@@ -70,22 +70,23 @@ fn compare(loaded: Scenario, first: Str, second: Str, options: Compare) {
 
   claim if succeeds { report.render called }
 
-  var open = Excerpt { start: options.from }, hidden = Excerpt { start: options.from }
+  var unprotected = Excerpt { start: options.from }
+  var protected = Excerpt { start: options.from }
   comparison = pair.compare(
     loaded.machine,
     activity_named(loaded, first),
     activity_named(loaded, second),
     options.ticks,
-    (tick, unprotected, protected) => {
+    (tick, unprotected_steps, protected_steps) => {
       if options.from <= tick < options.from + options.width {
-        open.steps.push(unprotected)
-        hidden.steps.push(protected)
+        unprotected.steps.push(unprotected_steps)
+        protected.steps.push(protected_steps)
       }
     },
   )
 
   names = Names { tasks: loaded.task_names, first, second }
-  io.with_stdout(add => add(report.render(comparison, open, hidden, names)))
+  io.with_stdout(add => add(report.render(comparison, unprotected, protected, names)))
 }
 
 fn observe(loaded: Scenario, activity: Str, options: Observe) {
@@ -112,19 +113,19 @@ fn observe(loaded: Scenario, activity: Str, options: Observe) {
 // Returns the exit code.
 fn check_deadlines(loaded: Scenario, activity: Str, options: Deadlines) -> u8 {
   // The report is of the scenario's machine and the activity that was named, under each policy.
-  claim before scoreboard.render(open, hidden, names, shifts, ticks_needed) {
+  claim before scoreboard.render(unprotected, protected, names, shifts, ticks_needed) {
     names == loaded.task_names
       and shifts == options.shifts
       and loaded.activities.get(activity) is some(named)
-      and open.is_of(loaded.machine, :unprotected, named, options.ticks, shifts)
-      and hidden.is_of(loaded.machine, :protected, named, options.ticks, shifts)
+      and unprotected.is_of(loaded.machine, :unprotected, named, options.ticks, shifts)
+      and protected.is_of(loaded.machine, :protected, named, options.ticks, shifts)
       and ticks_needed == deadlines.ticks_needed(loaded.machine, named, options.ticks, shifts)
   }
 
   // It never gives the all-clear if a job missed its deadline with protection, nor a false alarm.
   claim if succeeds {
-    any scoreboard.render(_, hidden, _, _, _) returned _ {
-      (result != 1) == every score in hidden.scores { not score.outcomes.any(was_missed) }
+    any scoreboard.render(_, protected, _, _, _) returned _ {
+      (result != 1) == every score in protected.scores { not score.outcomes.any(was_missed) }
     }
   }
 

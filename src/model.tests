@@ -139,11 +139,11 @@ pub fn lost_work(machine: Machine, steps: [Step]) -> Int {
   lost
 }
 
-// The ticks of work in `open` that are left over, once each has been paired with one of the same
-// task's in `hidden`.
-pub fn shortfall(open: [Step], hidden: [Step]) -> Int {
-  var unpaired = open.filter(step => step is :ordinary(_) | :confidential(_))
-  for step in hidden {
+// The ticks of work in `unprotected` that are left over, once each has been paired with one of the
+// same task's in `protected`.
+pub fn shortfall(unprotected: [Step], protected: [Step]) -> Int {
+  var unpaired = unprotected.filter(step => step is :ordinary(_) | :confidential(_))
+  for step in protected {
     if unpaired.find(step) is some(index) { _ = unpaired.remove(index) }
   }
 

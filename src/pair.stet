@@ -134,22 +134,22 @@ pub fn Comparison.shortfalls(self) -> (Int, Int) {
   )
 }
 
-fn shortfall(open: Side, hidden: Side) -> Int {
-  spec are_comparable = open.run.processor().machine == hidden.run.processor().machine
-    and open.tally.counts_each_task(open.run)
-    and hidden.tally.counts_each_task(hidden.run)
-  claim if are_comparable { is_shortfall(result, open, hidden) }
+fn shortfall(unprotected: Side, protected: Side) -> Int {
+  spec are_comparable = unprotected.run.processor().machine == protected.run.processor().machine
+    and unprotected.tally.counts_each_task(unprotected.run)
+    and protected.tally.counts_each_task(protected.run)
+  claim if are_comparable { is_shortfall(result, unprotected, protected) }
 
   var total = 0
-  for id, ran in open.tally.ran { total += max(ran - hidden.tally.ran[id], 0) }
+  for id, ran in unprotected.tally.ran { total += max(ran - protected.tally.ran[id], 0) }
   total
 }
 
 // The total is of the tasks that ran less. So no task's loss is hidden by another's gain.
-spec fn is_shortfall(total: Int, open: Side, hidden: Side) -> Bool {
-  ids = range_list(0, open.run.processor().machine.tasks.size)
-  total == ids.sum(id => max(ticks_of(open, id) - ticks_of(hidden, id), 0))
-    and every id in ids { ticks_of(hidden, id) + total >= ticks_of(open, id) }
+spec fn is_shortfall(total: Int, unprotected: Side, protected: Side) -> Bool {
+  ids = range_list(0, unprotected.run.processor().machine.tasks.size)
+  total == ids.sum(id => max(ticks_of(unprotected, id) - ticks_of(protected, id), 0))
+    and every id in ids { ticks_of(protected, id) + total >= ticks_of(unprotected, id) }
 }
 
 spec fn ticks_of(side: Side, id: Int) -> Int {
@@ -168,18 +168,19 @@ pub fn compare(
   claim result.is_of(machine, first, second, ticks)
   claim result.protected.differences == 0
 
-  var open = Pair(machine, :unprotected, first, second)
-  var hidden = Pair(machine, :protected, first, second)
+  var unprotected = Pair(machine, :unprotected, first, second)
+  var protected = Pair(machine, :protected, first, second)
   var busiest = BusiestRun(machine)
   for tick in 0..ticks {
-    invariant open.simulates(machine, :unprotected, first, second)
-    invariant hidden.simulates(machine, :protected, first, second)
-    invariant open.first.run.processor().now == tick and hidden.first.run.processor().now == tick
+    invariant unprotected.simulates(machine, :unprotected, first, second)
+    invariant protected.simulates(machine, :protected, first, second)
+    invariant unprotected.first.run.processor().now == tick
+      and protected.first.run.processor().now == tick
     invariant busiest.processor.machine == machine and busiest.processor.now == tick
 
     step = busiest.tick()
-    watch(tick, open.tick(step), hidden.tick(step))
+    watch(tick, unprotected.tick(step), protected.tick(step))
   }
 
-  Comparison { unprotected: open, protected: hidden }
+  Comparison { unprotected: unprotected, protected: protected }
 }

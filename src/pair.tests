@@ -79,8 +79,8 @@ test "one activity's switch changes no step or figure of the other" (drawn: Draw
   for switch in 0..=machine.longest_switch {
     var steps = List<(Step, Step)>()
     first = Activity { ..drawn.activity(:first), switch }
-    comparison = compare(machine, first, second, drawn.ticks, (_, open, hidden) => {
-      steps.push((open.1, hidden.1))
+    comparison = compare(machine, first, second, drawn.ticks, (_, unprotected, protected) => {
+      steps.push((unprotected.1, protected.1))
     })
 
     outcomes.push((steps, comparison.unprotected.second.tally, comparison.protected.second.tally))

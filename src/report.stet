@@ -76,14 +76,19 @@ fn falling_behind(comparison: Comparison, names: Names) -> Text {
     + "and {second.with_noun("tick", "ticks")} in {names.second}.\n"
 }
 
-// `open` and `hidden` are the ticks to draw, of the unprotected runs and the protected ones.
-pub fn render(comparison: Comparison, open: Excerpt, hidden: Excerpt, names: Names) -> Text {
+// The two excerpts are the ticks to draw.
+pub fn render(
+  comparison: Comparison,
+  unprotected: Excerpt,
+  protected: Excerpt,
+  names: Names,
+) -> Text {
   machine = comparison.protected.first.run.processor().machine
   sections: List<Text> = [
     "Without protection, {verdict(comparison.unprotected, names)}",
-    chart.draw(open, machine, names),
+    chart.draw(unprotected, machine, names),
     "With protection, {verdict(comparison.protected, names)}",
-    chart.draw(hidden, machine, names),
+    chart.draw(protected, machine, names),
     "{chart.legend}\n",
     time_table(comparison, names),
     cost(comparison.protected, names) + falling_behind(comparison, names),
