@@ -53,8 +53,8 @@ pub spec fn Situation.delays_only_to_hide(self, step: Step) -> Bool {
     or busiest_step(@machine, @before.size) is :confidential(_) | :cleanup
 }
 
-// Confidential work only waits for an ordinary task that runs now, or that's due before the cleanup
-// could be over, or for a switch that comes first.
+// Confidential work only waits for an ordinary task that runs now, or whose turn comes before the
+// cleanup could be over, or for a switch that comes first.
 pub spec fn Situation.holds_back_only_to_hide(self, step: Step) -> Bool {
   if step is :confidential(_) or not @has_ready(:confidential) { return true }
   if step is :cleanup and @must_switch() { return true }
@@ -82,7 +82,7 @@ pub spec fn is_saved_time(machine: Machine, switch: Ticks, before: [Step]) -> Bo
       < cleanup_owed_after(busiest_run(machine, before.size), machine.longest_switch)
 }
 
-// An ordinary task is due before one more tick of work could be done and cleaned up.
+// An ordinary task's turn comes before one more tick of work could be done and cleaned up.
 spec fn Situation.is_too_late_to_work(self) -> Bool {
   cleanup = min(cleanup_owed_after(@before, @switch) + 1, @switch)
   any tick in @before.size..=@before.size + cleanup { busiest_step(@machine, tick) is :ordinary(_) }

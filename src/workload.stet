@@ -11,7 +11,7 @@ pub data Job {
   within: Length? = none,
 }
 
-// How long after each arrival it's due, if it ever is.
+// How long after each arrival it's from, if it ever is.
 pub fn Job.time_allowed(self) -> Length? { @within else @interval }
 
 // What the council does in a run. All of it is secret.
@@ -20,10 +20,11 @@ pub data Activity { jobs: List<Job> = [], switch: Ticks? = none }
 // The most cleanup that this activity's work can leave.
 pub fn Activity.switch_on(self, machine: Machine) -> Ticks { @switch else machine.longest_switch }
 
-data Arrival { due: Int, job: Job }
+// When a job line next brings work.
+data NextArrival { at: Int, job: Job }
 
 pub type Workload {
-  arrivals: Heap<Arrival>,
+  arrivals: Heap<NextArrival>,
   backlog: List<i128>,  // A job that repeats can pile up more than an Int holds.
   pub readonly has_work: List<Bool>,
 }
@@ -36,22 +37,22 @@ pub spec fn arrived_by(jobs: [Job], task: Int, tick: Int) -> Int {
   jobs.sum(job => work_from(job, job.at, task, tick))
 }
 
-// The same for one job, starting with its arrival at `due`.
-pub spec fn work_from(job: Job, due: Int, task: Int, tick: Int) -> Int {
-  decreases max(tick + 1 - due, 0)
+// The same for one job, starting with its arrival at `from`.
+pub spec fn work_from(job: Job, from: Int, task: Int, tick: Int) -> Int {
+  decreases max(tick + 1 - from, 0)
 
-  if job.task != task or due > tick { return 0 }
+  if job.task != task or from > tick { return 0 }
   interval = job.interval else return job.work
-  job.work + work_from(job, due + interval, task, tick)
+  job.work + work_from(job, from + interval, task, tick)
 }
 
 // The work that a task will have at this tick, if it does no more before then.
 pub spec fn Workload.backlog_at(self, task: Int, tick: Int) -> Int {
   (@backlog.get(task) else 0)
-    + @arrivals.items().sum(next => work_from(next.job, next.due, task, tick))
+    + @arrivals.items().sum(next => work_from(next.job, next.at, task, tick))
 }
 
-fn is_earlier(a: Arrival, b: Arrival) -> Bool { a.due < b.due }
+fn is_earlier(a: NextArrival, b: NextArrival) -> Bool { a.at < b.at }
 
 pub fn Workload.new(jobs: [Job], task_count: Size) -> Workload {
   require jobs.all(job => job.task < task_count)
@@ -63,17 +64,17 @@ pub fn Workload.new(jobs: [Job], task_count: Size) -> Workload {
   }
 
   Workload {
-    arrivals: Heap.of(jobs.map(job => Arrival { due: job.at, job }), is_earlier),
+    arrivals: Heap.of(jobs.map(job => NextArrival { at: job.at, job }), is_earlier),
     backlog: List.filled(task_count, i128(0)),
     has_work: List.filled(task_count, false),
   }
 }
 
-// Hands out the jobs that are due by this tick.
+// Hands out the jobs that have arrived by this tick.
 pub fn Workload.admit(edit self, now: Ticks) {
   claim @has_work.size == old @has_work.size
 
-  // No work is lost or made up, and none that's due is held back.
+  // No work is lost or made up, and none that has arrived is held back.
   claim every task in 0..@has_work.size {
     every tick: Ticks {
       if tick >= now { @backlog_at(task, tick) == (old self).backlog_at(task, tick) }
@@ -82,7 +83,7 @@ pub fn Workload.admit(edit self, now: Ticks) {
 
   claim every task, has_work in @has_work { has_work == (@backlog_at(task, now) > 0) }
 
-  while @arrivals.peek() is some(next) and next.due <= now {
+  while @arrivals.peek() is some(next) and next.at <= now {
     invariant is_heap(@arrivals.items(), is_earlier)
     invariant @has_work.size == old @has_work.size and @has_work.size == @backlog.size
     invariant every task, work in @backlog { work >= 0 and @has_work[task] == (work > 0) }
@@ -96,14 +97,14 @@ pub fn Workload.admit(edit self, now: Ticks) {
     @backlog[job.task] += job.work
     @has_work[job.task] = true
     if job.interval is some(interval) {
-      @arrivals.replace_first(Arrival { due: next.due + interval, job }, is_earlier)
+      @arrivals.replace_first(NextArrival { at: next.at + interval, job }, is_earlier)
     } else {
       @arrivals.pop(is_earlier)
     }
   }
 
-  // The heap's first arrival isn't due yet, so none is.
-  prove every later in @arrivals.items() { later.due > now }
+  // The heap's first arrival is still to come, so all of them are.
+  prove every later in @arrivals.items() { later.at > now }
 }
 
 // Records that a task has done one tick of its work.

@@ -20,7 +20,7 @@ test "the largest jobs pile up exactly" {
 
 type Small = Int where 1 <= it <= 9
 
-test "jobs in any order arrive when they're due" (drawn: List<(Small, Small, Small?)>) {
+test "jobs in any order arrive when their lines say" (drawn: List<(Small, Small, Small?)>) {
   jobs = drawn.map(((at, work, interval)) => Job { task: 0, at, work, interval })
   var workload = Workload(jobs, 1), total = 0
   for now in 0..30 {
