@@ -9,7 +9,7 @@ import ./processor { Step, runs, used_this_period }
 import ./queue { Arrival, arrival_of, arrivals_at, arrivals_before, arrives }
 import ./run { Policy, Run, work_done }
 import ./score { Outcome, Score }
-import ./workload { Activity, Job, arrived_by, work_from }
+import ./workload { Activity, JobLine, arrived_by, work_from }
 
 // Each task's score, over one run for each shift.
 pub data Results { scores: List<Score>, runs: ProofOnly<List<Run>> }
@@ -27,16 +27,22 @@ pub spec fn Results.is_of(
   @runs.size == shifts
     and @scores.size == machine.tasks.size
     and (every shift, run in @runs {
-      run.simulates(machine, policy, Activity { ..activity, jobs: later_by(activity.jobs, shift) })
-        and run.processor().now == ticks
+      run.simulates(machine, policy, Activity {
+        ..activity,
+        lines: later_by(activity.lines, shift),
+      }) and run.processor().now == ticks
     })
     and every id, score in @scores { score.outcomes == outcomes_over(@runs, id) }
 }
 
-spec fn later_by(jobs: [Job], shift: Ticks) -> [Job] {
-  last = jobs.last() else return []
-  before = later_by(jobs[..jobs.size - 1], shift)
-  if last.at + shift > 1 << 56 { before } else { before + [Job { ..last, at: last.at + shift }] }
+spec fn later_by(lines: [JobLine], shift: Ticks) -> [JobLine] {
+  last = lines.last() else return []
+  before = later_by(lines[..lines.size - 1], shift)
+  if last.at + shift > 1 << 56 {
+    before
+  } else {
+    before + [JobLine { ..last, at: last.at + shift }]
+  }
 }
 
 // A run's position in the list is its shift.
@@ -53,15 +59,15 @@ spec fn outcomes_in(run: Run, shift: Ticks, id: TaskId) -> [Outcome] {
   task = processor.machine.tasks.get(id) else return []
   outcomes_of(
     Subject { task: id, kind: task.kind, ticks: processor.now, shift },
-    arrivals_before(lines_of(task, id, run.activity.jobs), processor.now),
+    arrivals_before(lines_of(task, id, run.activity.lines), processor.now),
     ticks_run(processor.history, id, task.kind),
   )
 }
 
-spec fn lines_of(task: Task, id: TaskId, jobs: [Job]) -> [Job] {
+spec fn lines_of(task: Task, id: TaskId, lines: [JobLine]) -> [JobLine] {
   match task.kind {
-    :confidential => jobs.filter(job => job.task == id)
-    :ordinary => [Job { task: id, at: 0, work: task.budget, interval: task.period }]
+    :confidential => lines.filter(line => line.task == id)
+    :ordinary => [JobLine { task: id, at: 0, work: task.budget, interval: task.period }]
   }
 }
 
@@ -75,32 +81,34 @@ spec fn ticks_run(history: [Step], id: Int, kind: Kind) -> [Ticks] {
 }
 
 // Each task's job lines. An ordinary task has one, which brings its budget in every period.
-fn lines_by_task(machine: Machine, jobs: [Job]) -> List<List<Job>> {
+fn lines_by_task(machine: Machine, lines: [JobLine]) -> List<List<JobLine>> {
   claim result.size == machine.tasks.size
-  claim every id, task in machine.tasks { result[id] == lines_of(task, id, jobs) }
+  claim every id, task in machine.tasks { result[id] == lines_of(task, id, lines) }
 
-  var lines = List.filled(machine.tasks.size, List<Job>())
-  for index, job in jobs {
-    invariant every id, own in lines { own == jobs[..index].filter(earlier => earlier.task == id) }
+  var by_task = List.filled(machine.tasks.size, List<JobLine>())
+  for index, line in lines {
+    invariant every id, own in by_task {
+      own == lines[..index].filter(earlier => earlier.task == id)
+    }
 
-    lines[job.task].push(job)
+    by_task[line.task].push(line)
   }
 
   for id, task in machine.tasks {
     if task.kind == :ordinary {
-      lines[id] = [Job { task: id, at: 0, work: task.budget, interval: task.period }]
+      by_task[id] = [JobLine { task: id, at: 0, work: task.budget, interval: task.period }]
     }
   }
 
-  lines
+  by_task
 }
 
-// The same jobs, each arriving `shift` ticks later. One that's pushed past the end of the longest
+// The same lines, each arriving `shift` ticks later. One that's pushed past the end of the longest
 // run is left out.
-fn shifted(jobs: [Job], shift: Ticks) -> List<Job> {
-  claim result == later_by(jobs, shift)
+fn shifted(lines: [JobLine], shift: Ticks) -> List<JobLine> {
+  claim result == later_by(lines, shift)
 
-  jobs.filter_map(job => Ticks.of(job.at + shift).map(at => Job { ..job, at }))
+  lines.filter_map(line => Ticks.of(line.at + shift).map(at => JobLine { ..line, at }))
 }
 
 // The ledger has all of this task's jobs, and has been told of each tick that it has run in.
@@ -108,21 +116,21 @@ spec fn follows(ledger: Ledger, run: Run, id: TaskId, ticks: Ticks, shift: Ticks
   processor = run.processor()
   task = processor.machine.tasks.get(id) else return false
   ledger.subject == Subject { task: id, kind: task.kind, ticks, shift }
-    and ledger.jobs() == arrivals_before(lines_of(task, id, run.activity.jobs), ticks)
+    and ledger.jobs() == arrivals_before(lines_of(task, id, run.activity.lines), ticks)
     and ledger.ran == ticks_run(processor.history, id, task.kind)
     and ledger.is_exact(processor.now)
 }
 
-// Simulates a new run of jobs that have been shifted, and returns a score for each task.
-fn score_run(edit run: Run, jobs: [Job], ticks: Ticks, shift: Ticks) -> List<Score> {
-  proved require run.activity.jobs == jobs and run.processor().now == 0
+// Simulates a new run of job lines that have been shifted, and returns a score for each task.
+fn score_run(edit run: Run, lines: [JobLine], ticks: Ticks, shift: Ticks) -> List<Score> {
+  proved require run.activity.lines == lines and run.processor().now == 0
   spec machine = (old run).processor().machine
   claim run.simulates(machine, (old run).policy(), (old run).activity)
     and run.processor().now == ticks
   claim result.size == machine.tasks.size
   claim every id, score in result { score.outcomes == outcomes_in(run, shift, id) }
 
-  var ledgers = new_ledgers(run, jobs, ticks, shift)
+  var ledgers = new_ledgers(run, lines, ticks, shift)
   for now in 0..ticks {
     invariant run.simulates(machine, (old run).policy(), (old run).activity)
       and run.processor().now == now
@@ -137,7 +145,7 @@ fn score_run(edit run: Run, jobs: [Job], ticks: Ticks, shift: Ticks) -> List<Sco
     }
 
     if step is :ordinary(id) | :confidential(id) {
-      proof budget_left_is_open_period(machine.tasks[id], id, jobs, before, ticks)
+      proof budget_left_is_open_period(machine.tasks[id], id, lines, before, ticks)
       ledgers[id].work(now)
     }
   }
@@ -153,19 +161,19 @@ fn score_run(edit run: Run, jobs: [Job], ticks: Ticks, shift: Ticks) -> List<Sco
   scores
 }
 
-fn new_ledgers(run: Run, jobs: [Job], ticks: Ticks, shift: Ticks) -> List<Ledger> {
-  proved require run.activity.jobs == jobs and run.processor().now == 0
+fn new_ledgers(run: Run, lines: [JobLine], ticks: Ticks, shift: Ticks) -> List<Ledger> {
+  proved require run.activity.lines == lines and run.processor().now == 0
   claim result.size == run.processor().machine.tasks.size
   claim every id, ledger in result { follows(ledger, run, id, ticks, shift) }
 
   machine = run.processor().machine
-  lines = lines_by_task(machine, jobs)
+  by_task = lines_by_task(machine, lines)
   var ledgers = List<Ledger>()
   for id, task in machine.tasks {
     invariant ledgers.size == id
 
-    proof jobs_are_periods(task, id, jobs, ticks)
-    ledgers.push(Ledger(Subject { task: id, kind: task.kind, ticks, shift }, lines[id]))
+    proof jobs_are_periods(task, id, lines, ticks)
+    ledgers.push(Ledger(Subject { task: id, kind: task.kind, ticks, shift }, by_task[id]))
   }
 
   ledgers
@@ -185,9 +193,9 @@ pub fn measure(
   for shift in 0..shifts {
     invariant results.is_of(machine, policy, activity, ticks, shift)
 
-    later = Activity { ..activity, jobs: shifted(activity.jobs, shift) }
+    later = Activity { ..activity, lines: shifted(activity.lines, shift) }
     var run = Run(machine, policy, later)
-    add_each(edit results.scores, score_run(edit run, later.jobs, ticks, shift))
+    add_each(edit results.scores, score_run(edit run, later.lines, ticks, shift))
     results.runs = proof_only(results.runs + [run])
   }
 
@@ -214,7 +222,7 @@ pub spec fn reaches_first_deadlines(
   (every task in machine.tasks {
     if task.kind == :ordinary { task.period <= ticks }
   })
-    and every line in activity.jobs {
+    and every line in activity.lines {
       if arrival_of(line, line.at).due is some(due) { due + shifts - 1 <= ticks }
     }
 }
@@ -233,7 +241,7 @@ pub fn ticks_needed(machine: Machine, activity: Activity, ticks: Ticks, shifts: 
   }
 
   // This can't use `shifted`, which leaves out the lines that no run could reach.
-  for line in activity.jobs {
+  for line in activity.lines {
     allowed = line.time_allowed() else continue
     latest = max(latest, line.at + shifts - 1 + allowed)
   }
@@ -277,7 +285,7 @@ pub proof fn done_jobs_had_the_time(run: Run, shift: Ticks, id: TaskId) {
 
   spec task = run.processor().machine.tasks[id]
   spec history = run.processor().history
-  spec jobs = arrivals_before(lines_of(task, id, run.activity.jobs), history.size)
+  spec jobs = arrivals_before(lines_of(task, id, run.activity.lines), history.size)
   spec ran = ticks_run(history, id, task.kind)
   ticks_run_are_steps(history, id, task.kind)
   prove every index in 0..jobs.size {

@@ -5,7 +5,7 @@ import ./samples { confidential }
 test "each task's score is the model's" (drawn: Drawn) {
   (machine, activity, ticks) = (drawn.machine(), drawn.activity(:first), drawn.ticks)
   for policy in Policy.all {
-    fates = model.fates(machine, activity.jobs, model.steps_of(machine, policy, activity, ticks))
+    fates = model.fates(machine, activity.lines, model.steps_of(machine, policy, activity, ticks))
     scores = measure(machine, policy, activity, ticks, shifts: 1).scores
     expect scores.size == machine.tasks.size
     for id, score in scores {
@@ -35,20 +35,20 @@ fn figures(score: Score) -> (Int, Int, Int, Int?) {
 
 test "the largest jobs pile up, and each of them is missed" {
   machine = Machine { tasks: [confidential(1, 1)], longest_switch: 0 }
-  jobs = [Job { task: 0, at: 0, work: 1 << 56, interval: 1 }]
-  expect figures(measure(machine, each(Policy.all), Activity { jobs }, 1000, shifts: 1).scores[0])
+  lines = [JobLine { task: 0, at: 0, work: 1 << 56, interval: 1 }]
+  expect figures(measure(machine, each(Policy.all), Activity { lines }, 1000, shifts: 1).scores[0])
     == (1000, 0, 1000, none)
 }
 
 test "a job that's shifted out of the run isn't counted, however late it was written" {
   machine = Machine { tasks: [confidential(1, 1)], longest_switch: 0 }
-  jobs = [Job { task: 0, at: 1, work: 1 }, Job { task: 0, at: 1 << 56, work: 1 }]
-  expect figures(measure(machine, each(Policy.all), Activity { jobs }, 3, shifts: 5).scores[0])
+  lines = [JobLine { task: 0, at: 1, work: 1 }, JobLine { task: 0, at: 1 << 56, work: 1 }]
+  expect figures(measure(machine, each(Policy.all), Activity { lines }, 3, shifts: 5).scores[0])
     == (2, 2, 0, 1)
 }
 
 test "a first deadline counts even if no run could be long enough to reach it" {
   machine = Machine { tasks: [confidential(1, 1)], longest_switch: 0 }
-  jobs = [Job { task: 0, at: 1 << 56, work: 1, within: 1 << 56 }]
-  expect ticks_needed(machine, Activity { jobs }, 1 << 56, shifts: 1 << 56) == 3 * (1 << 56) - 1
+  lines = [JobLine { task: 0, at: 1 << 56, work: 1, within: 1 << 56 }]
+  expect ticks_needed(machine, Activity { lines }, 1 << 56, shifts: 1 << 56) == 3 * (1 << 56) - 1
 }

@@ -1,6 +1,6 @@
 // Small scenarios for tests to generate: a machine, two activities and the length of the runs.
 import ./machine { Kind, Machine, Task }
-import ./workload { Activity, Job }
+import ./workload { Activity, JobLine }
 
 // Budgets are small beside periods, so that many machines have spare time, and some have none.
 type Budget = Int where 1 <= it <= 4
@@ -11,10 +11,10 @@ type Work = Int where 1 <= it <= 6
 type Interval = Int where 1 <= it <= 20
 type RunLength = Int where 1 <= it <= 48
 
-data DrawnJob { at: Start, work: Work, interval: Interval?, within: Interval? }
-type DrawnJobs = List<DrawnJob> where it.size <= 2
+data DrawnLine { at: Start, work: Work, interval: Interval?, within: Interval? }
+type DrawnLines = List<DrawnLine> where it.size <= 2
 
-data DrawnTask { kind: Kind, budget: Budget, spare: Spare, first: DrawnJobs, second: DrawnJobs }
+data DrawnTask { kind: Kind, budget: Budget, spare: Spare, first: DrawnLines, second: DrawnLines }
 type DrawnTasks = List<DrawnTask> where it.size <= 5
 
 pub type Which = first | second
@@ -36,23 +36,23 @@ pub fn Drawn.machine(self) -> Machine {
 }
 
 pub fn Drawn.activity(self, which: Which) -> Activity {
-  var jobs = List<Job>()
+  var lines = List<JobLine>()
   for id, task in @tasks {
     if task.kind == :ordinary { continue }
-    own_jobs = if which == :first { task.first } else { task.second }
-    for job in own_jobs {
-      jobs.push(Job {
+    own_lines = if which == :first { task.first } else { task.second }
+    for line in own_lines {
+      lines.push(JobLine {
         task: id,
-        at: job.at,
-        work: job.work,
-        interval: job.interval,
-        within: job.within,
+        at: line.at,
+        work: line.work,
+        interval: line.interval,
+        within: line.within,
       })
     }
   }
 
   switch = if which == :first { @first_switch } else { @second_switch }
-  Activity { jobs, switch: switch.map(ticks => ticks % (@longest_switch + 1)) }
+  Activity { lines, switch: switch.map(ticks => ticks % (@longest_switch + 1)) }
 }
 
 // The scenario file. Its tasks are named t0, t1 and so on, and its activities first and second.
@@ -67,10 +67,10 @@ pub fn Drawn.file(self) -> Text {
     file.add("activity {which.name}")
     if activity.switch is some(ticks) { file.add(" switch {ticks}") }
     file.add("\n")
-    for job in activity.jobs {
-      file.add("job t{job.task} at {job.at} work {job.work}")
-      if job.interval is some(interval) { file.add(" every {interval}") }
-      if job.within is some(limit) { file.add(" within {limit}") }
+    for line in activity.lines {
+      file.add("job t{line.task} at {line.at} work {line.work}")
+      if line.interval is some(interval) { file.add(" every {interval}") }
+      if line.within is some(limit) { file.add(" within {limit}") }
       file.add("\n")
     }
   }

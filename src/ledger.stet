@@ -4,7 +4,7 @@ part proofs/ledger
 import ./machine { Kind, TaskId, Ticks }
 import ./queue { Arrival, Queue, arrivals_before }
 import ./score { Outcome, Score }
-import ./workload { Job }
+import ./workload { JobLine }
 
 // The task that a ledger follows, and the length and shift of its run.
 pub data Subject { task: TaskId, kind: Kind, ticks: Ticks, shift: Ticks }
@@ -111,7 +111,7 @@ spec fn has_reached(
     }
 }
 
-pub fn Ledger.new(subject: Subject, lines: [Job]) -> Ledger {
+pub fn Ledger.new(subject: Subject, lines: [JobLine]) -> Ledger {
   claim result.subject == subject and result.ran.is_empty()
   claim result.jobs() == arrivals_before(lines, subject.ticks)
   claim if subject.kind == :confidential or are_periods(result.jobs()) { result.is_exact(0) }

@@ -4,7 +4,7 @@
 import ./machine { Machine, TaskId }
 import ./processor { Step }
 import ./run { Policy }
-import ./workload { Activity, Job }
+import ./workload { Activity, JobLine }
 
 // The step in which this task runs.
 pub fn own_step(machine: Machine, id: TaskId) -> Step {
@@ -13,14 +13,14 @@ pub fn own_step(machine: Machine, id: TaskId) -> Step {
 
 // An ordinary task has work until it has had its budget, and a confidential one until its jobs are
 // done.
-fn has_work(machine: Machine, jobs: [Job], before: [Step], id: TaskId) -> Bool {
+fn has_work(machine: Machine, lines: [JobLine], before: [Step], id: TaskId) -> Bool {
   if machine.tasks[id].kind == :ordinary { return has_budget(machine, before, id) }
 
   var arrived = 0
-  for job in jobs {
-    if job.task != id or job.at > before.size { continue }
-    repeats = if job.interval is some(interval) { (before.size - job.at) / interval } else { 0 }
-    arrived += job.work * (1 + repeats)
+  for line in lines {
+    if line.task != id or line.at > before.size { continue }
+    repeats = if line.interval is some(interval) { (before.size - line.at) / interval } else { 0 }
+    arrived += line.work * (1 + repeats)
   }
 
   arrived > before.count(step => step == :confidential(id))
@@ -33,10 +33,10 @@ fn has_budget(machine: Machine, before: [Step], id: TaskId) -> Bool {
 }
 
 // The steps of the tasks that have both work and budget, from the highest priority down.
-fn ready_steps(machine: Machine, jobs: [Job], before: [Step]) -> List<Step> {
+fn ready_steps(machine: Machine, lines: [JobLine], before: [Step]) -> List<Step> {
   var ready = List<Step>()
   for id in 0..machine.tasks.size {
-    if has_budget(machine, before, id) and has_work(machine, jobs, before, id) {
+    if has_budget(machine, before, id) and has_work(machine, lines, before, id) {
       ready.push(own_step(machine, id))
     }
   }
@@ -58,7 +58,7 @@ fn cleanup_owed_after(machine: Machine, activity: Activity, steps: [Step]) -> In
 fn unprotected_run(machine: Machine, activity: Activity, ticks: Int) -> List<Step> {
   var steps = List<Step>()
   for _ in 0..ticks {
-    first = ready_steps(machine, activity.jobs, steps).first() else :idle
+    first = ready_steps(machine, activity.lines, steps).first() else :idle
     must_clean = first is not :confidential(_) and cleanup_owed_after(machine, activity, steps) > 0
     steps.push(if must_clean { :cleanup } else { first })
   }
@@ -66,13 +66,13 @@ fn unprotected_run(machine: Machine, activity: Activity, ticks: Int) -> List<Ste
   steps
 }
 
-fn endless_jobs(machine: Machine) -> List<Job> {
-  List.filled_by(machine.tasks.size, task => Job { task, at: 0, work: 1 << 56 })
+fn endless_lines(machine: Machine) -> List<JobLine> {
+  List.filled_by(machine.tasks.size, task => JobLine { task, at: 0, work: 1 << 56 })
 }
 
 // What the unprotected scheduler does if no task ever runs out of work, with the longest switch.
 pub fn busiest_run(machine: Machine, ticks: Int) -> List<Step> {
-  unprotected_run(machine, Activity { jobs: endless_jobs(machine) }, ticks)
+  unprotected_run(machine, Activity { lines: endless_lines(machine) }, ticks)
 }
 
 fn protected_run(machine: Machine, activity: Activity, ticks: Int) -> List<Step> {
@@ -95,10 +95,10 @@ fn protected_step(machine: Machine, activity: Activity, before: [Step], busiest:
 
   // Only saved time and unused budget are handed down, and there's no budget left above an ordinary
   // task that's next in line.
-  next_in_line = ready_steps(machine, endless_jobs(machine), before).first()
+  next_in_line = ready_steps(machine, endless_lines(machine), before).first()
   if next_in_line is some(:ordinary(_)) and owed > 0 and not has_saved_time { return :cleanup }
 
-  ready = ready_steps(machine, activity.jobs, before)
+  ready = ready_steps(machine, activity.lines, before)
   if ready.first_where(step => step is :confidential(_)) is some(work) {
     cleanup = cleanup_owed_after(machine, activity, before + [work])
     if not busiest[now + 1..now + 1 + cleanup].any(step => step is :ordinary(_)) { return work }
@@ -116,10 +116,10 @@ pub fn steps_of(machine: Machine, policy: Policy, activity: Activity, ticks: Int
 }
 
 // The ticks in which a task had work and didn't run.
-pub fn waited(machine: Machine, jobs: [Job], steps: [Step], id: TaskId) -> Int {
+pub fn waited(machine: Machine, lines: [JobLine], steps: [Step], id: TaskId) -> Int {
   var ticks = 0
   for tick, step in steps {
-    if step != own_step(machine, id) and has_work(machine, jobs, steps[..tick], id) { ticks += 1 }
+    if step != own_step(machine, id) and has_work(machine, lines, steps[..tick], id) { ticks += 1 }
   }
 
   ticks
@@ -185,7 +185,7 @@ pub fn noticed_ticks(first: [Step], second: [Step]) -> List<Size> {
 // One job. `done` is the tick after its last tick of work.
 pub data Fate { task: TaskId, arrived: Int, due: Int?, left: Int, done: Int? = none }
 
-fn arrivals_at(machine: Machine, jobs: [Job], now: Int) -> List<Fate> {
+fn arrivals_at(machine: Machine, lines: [JobLine], now: Int) -> List<Fate> {
   var fates = List<Fate>()
   for id, task in machine.tasks {
     if task.kind == :ordinary and now % task.period == 0 {
@@ -193,12 +193,13 @@ fn arrivals_at(machine: Machine, jobs: [Job], now: Int) -> List<Fate> {
     }
   }
 
-  for job in jobs {
-    is_repeat = job.interval is some(interval) and now > job.at and (now - job.at) % interval == 0
-    if now != job.at and not is_repeat { continue }
-    var fate = Fate { task: job.task, arrived: now, due: none, left: job.work }
-    if job.interval is some(interval) { fate.due = now + interval }
-    if job.within is some(limit) { fate.due = now + limit }
+  for line in lines {
+    is_repeat =
+      line.interval is some(interval) and now > line.at and (now - line.at) % interval == 0
+    if now != line.at and not is_repeat { continue }
+    var fate = Fate { task: line.task, arrived: now, due: none, left: line.work }
+    if line.interval is some(interval) { fate.due = now + interval }
+    if line.within is some(limit) { fate.due = now + limit }
     fates.push(fate)
   }
 
@@ -206,10 +207,10 @@ fn arrivals_at(machine: Machine, jobs: [Job], now: Int) -> List<Fate> {
 }
 
 // Every job that arrives during these steps, and what became of it.
-pub fn fates(machine: Machine, jobs: [Job], steps: [Step]) -> List<Fate> {
+pub fn fates(machine: Machine, lines: [JobLine], steps: [Step]) -> List<Fate> {
   var all = List<Fate>()
   for now, step in steps {
-    all.append(arrivals_at(machine, jobs, now))
+    all.append(arrivals_at(machine, lines, now))
     found = match step {
       :ordinary(id) => all.find_last_where(fate => fate.task == id)
       :confidential(id) => all.find_where(fate => fate.task == id and fate.left > 0)
@@ -239,17 +240,17 @@ pub fn first_miss(fates: [Fate], ticks: Int) -> Fate? {
 }
 
 // Whether a run this long judges a job of each ordinary task, and of each line that's ever due.
-pub fn judges_everything(machine: Machine, jobs: [Job], ticks: Int) -> Bool {
+pub fn judges_everything(machine: Machine, lines: [JobLine], ticks: Int) -> Bool {
   for id, task in machine.tasks {
     if task.kind == :ordinary and not judges_a_job(machine, [], id, ticks) { return false }
   }
 
-  ever_due = jobs.filter(job => job.within is not none or job.interval is not none)
-  ever_due.all(job => judges_a_job(machine, [job], job.task, ticks))
+  ever_due = lines.filter(line => line.within is not none or line.interval is not none)
+  ever_due.all(line => judges_a_job(machine, [line], line.task, ticks))
 }
 
 // If nothing ran at all, the task would be seen to miss a deadline.
-fn judges_a_job(machine: Machine, jobs: [Job], id: TaskId, ticks: Int) -> Bool {
-  neglected = fates(machine, jobs, List.filled(ticks, Step.idle))
+fn judges_a_job(machine: Machine, lines: [JobLine], id: TaskId, ticks: Int) -> Bool {
+  neglected = fates(machine, lines, List.filled(ticks, Step.idle))
   neglected.any(fate => fate.task == id and fate.is_missed(ticks))
 }

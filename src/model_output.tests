@@ -6,7 +6,7 @@ import ./model { Fate }
 import ./processor { Step }
 import ./run { Policy }
 import ./samples { letter }
-import ./workload { Activity, Job }
+import ./workload { Activity, JobLine }
 
 // Gives a real report the model's spacing.
 pub fn squeezed(report: Str) -> Text {
@@ -73,11 +73,11 @@ pub fn chart_rows(drawn: Drawn, policy: Policy, from: Int, end: Int) -> Text {
   rows
 }
 
-fn table_row(label: Str, drawn: Drawn, figure: fn([Step], [Job]) -> Int) -> Text {
+fn table_row(label: Str, drawn: Drawn, figure: fn([Step], [JobLine]) -> Int) -> Text {
   var row = copy label
   for policy in [Policy.unprotected, :protected] {
     for which in Which.all {
-      row.add(" {figure(drawn_steps(drawn, policy, which), drawn.activity(which).jobs)}")
+      row.add(" {figure(drawn_steps(drawn, policy, which), drawn.activity(which).lines)}")
     }
   }
 
@@ -104,7 +104,7 @@ pub fn time_table(drawn: Drawn) -> List<Text> {
   ])
 
   for id in 0..machine.tasks.size {
-    rows.push(table_row("t{id}", drawn, (steps, jobs) => model.waited(machine, jobs, steps, id)))
+    rows.push(table_row("t{id}", drawn, (steps, lines) => model.waited(machine, lines, steps, id)))
   }
 
   rows.push("Ticks lost at the end of a period")
@@ -132,7 +132,7 @@ pub fn shortfall_line(drawn: Drawn) -> Text {
 
 fn shifted_activity(drawn: Drawn, shift: Int) -> Activity {
   var activity = drawn.activity(:first)
-  for edit job in activity.jobs { job.at += shift }
+  for edit line in activity.lines { line.at += shift }
   activity
 }
 
@@ -140,8 +140,8 @@ fn shifted_activity(drawn: Drawn, shift: Int) -> Activity {
 fn ticks_needed(drawn: Drawn, shifts: Size) -> Int {
   var ticks: Int = drawn.ticks
   for shift in 0..shifts {
-    jobs = shifted_activity(drawn, shift).jobs
-    while not model.judges_everything(drawn.machine(), jobs, ticks) { ticks += 1 }
+    lines = shifted_activity(drawn, shift).lines
+    while not model.judges_everything(drawn.machine(), lines, ticks) { ticks += 1 }
   }
 
   ticks
@@ -152,7 +152,7 @@ fn fates_by_shift(drawn: Drawn, policy: Policy, shifts: Size) -> List<List<Fate>
   List.filled_by(shifts, shift => {
     activity = shifted_activity(drawn, shift)
     steps = model.steps_of(drawn.machine(), policy, activity, drawn.ticks)
-    model.fates(drawn.machine(), activity.jobs, steps)
+    model.fates(drawn.machine(), activity.lines, steps)
   })
 }
 

@@ -1,31 +1,31 @@
 import ./drawn { Drawn }
 import ./model
 import ./samples { confidential, ordinary }
-import ./workload { Job }
+import ./workload { JobLine }
 
-// Compares these jobs with doing nothing.
-fn compare_with_rest(jobs: [Job]) -> Comparison {
+// Compares these job lines with doing nothing.
+fn compare_with_rest(lines: [JobLine]) -> Comparison {
   machine = Machine { tasks: [confidential(3, 10), ordinary(2, 10)], longest_switch: 1 }
-  compare(machine, Activity {}, Activity { jobs }, 30, (_, _, _) => {})
+  compare(machine, Activity {}, Activity { lines }, 30, (_, _, _) => {})
 }
 
 test "one tick of confidential work is noticed, unless it's protected" {
   // Without protection, the second period is bb........ and A~bb......
-  comparison = compare_with_rest([Job { task: 0, at: 10, work: 1 }])
+  comparison = compare_with_rest([JobLine { task: 0, at: 10, work: 1 }])
   expect comparison.unprotected.differences == 4
   expect comparison.unprotected.earliest == Difference { tick: 10, first: 1, second: none }
   expect comparison.protected.differences == 0 and comparison.protected.earliest is none
 }
 
 test "work that falls in spare time isn't noticed even without protection" {
-  comparison = compare_with_rest([Job { task: 0, at: 5, work: 2 }])
+  comparison = compare_with_rest([JobLine { task: 0, at: 5, work: 2 }])
   expect comparison.unprotected.earliest is none
   expect comparison.unprotected.second.tally.ran == [2, 6]
   expect comparison.protected.second.tally.ran == [2, 6]
 }
 
 test "protection costs most when there's least confidential work, and nothing at full load" {
-  comparison = compare_with_rest([Job { task: 0, at: 0, work: 1000 }])
+  comparison = compare_with_rest([JobLine { task: 0, at: 0, work: 1000 }])
   expect comparison.protected.first.tally.padding() == 12
   expect comparison.protected.second.tally == comparison.unprotected.second.tally
   expect comparison.unprotected.first.tally.padding() == 0
@@ -45,11 +45,11 @@ fn compare_drawn(drawn: Drawn, policy: Policy) -> Pair {
   }
 }
 
-fn expect_figures(side: Side, machine: Machine, jobs: [Job], steps: [Step]) {
+fn expect_figures(side: Side, machine: Machine, lines: [JobLine], steps: [Step]) {
   tally = side.tally
   for id in 0..machine.tasks.size {
     expect tally.ran[id] == steps.count(step => step == model.own_step(machine, id))
-    expect tally.waited(id) == model.waited(machine, jobs, steps, id)
+    expect tally.waited(id) == model.waited(machine, lines, steps, id)
   }
 
   expect (tally.budget_padding, tally.switch_padding) == model.padding(machine, steps)
@@ -62,8 +62,8 @@ test "each run's figures, and the differences between them, are the model's" (dr
     pair = compare_drawn(drawn, policy)
     first = model.steps_of(machine, policy, drawn.activity(:first), drawn.ticks)
     second = model.steps_of(machine, policy, drawn.activity(:second), drawn.ticks)
-    expect_figures(pair.first, machine, drawn.activity(:first).jobs, first)
-    expect_figures(pair.second, machine, drawn.activity(:second).jobs, second)
+    expect_figures(pair.first, machine, drawn.activity(:first).lines, first)
+    expect_figures(pair.second, machine, drawn.activity(:second).lines, second)
 
     noticed = model.noticed_ticks(first, second)
     expect pair.differences == noticed.size

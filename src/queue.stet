@@ -3,20 +3,20 @@
 part proofs/queue
 
 import ./machine { Length, Ticks }
-import ./workload { Job }
+import ./workload { JobLine }
 
 // One job, which is one arrival of a job line.
 pub data Arrival { at: Ticks, work: Length, due: Int? }
 
 // Every job that arrives before `end`, in order of arrival and then of their lines.
-pub spec fn arrivals_before(lines: [Job], end: Ticks) -> [Arrival] {
+pub spec fn arrivals_before(lines: [JobLine], end: Ticks) -> [Arrival] {
   claim every job in result { job.at < end }
 
   if end == 0 { return [] }
   arrivals_before(lines, end - 1) + arrivals_at(lines, end - 1)
 }
 
-pub spec fn arrivals_at(lines: [Job], tick: Ticks) -> [Arrival] {
+pub spec fn arrivals_at(lines: [JobLine], tick: Ticks) -> [Arrival] {
   claim every job in result { job.at == tick }
 
   last = lines.last() else return []
@@ -25,14 +25,14 @@ pub spec fn arrivals_at(lines: [Job], tick: Ticks) -> [Arrival] {
 }
 
 // Whether a line that arrives at `from` brings a job at `tick`, which may be that very one.
-pub spec fn arrives(line: Job, from: Int, tick: Int) -> Bool {
+pub spec fn arrives(line: JobLine, from: Int, tick: Int) -> Bool {
   decreases max(tick - from, 0)
 
   if tick <= from { return tick == from }
   line.interval is some(interval) and arrives(line, from + interval, tick)
 }
 
-pub spec fn arrival_of(line: Job, at: Ticks) -> Arrival {
+pub spec fn arrival_of(line: JobLine, at: Ticks) -> Arrival {
   if line.within is some(limit) { return Arrival { at, work: line.work, due: at + limit } }
   if line.interval is some(interval) { return Arrival { at, work: line.work, due: at + interval } }
   Arrival { at, work: line.work, due: none }
@@ -45,7 +45,7 @@ data Next { at: Int, line: Size }
 data Place { at: Ticks, line: Size }
 
 pub type Queue {
-  pub readonly lines: List<Job>,
+  pub readonly lines: List<JobLine>,
   pub readonly end: Ticks,
   heap: Heap<Next>,
   front: ProofOnly<Place>,  // The jobs before this place have been removed.
@@ -62,7 +62,7 @@ pub type Queue {
     }
   }
 
-spec fn brings(lines: [Job], next: Next, tick: Int, line: Int) -> Bool {
+spec fn brings(lines: [JobLine], next: Next, tick: Int, line: Int) -> Bool {
   next.line == line and lines.get(line) is some(job) and arrives(job, next.at, tick)
 }
 
@@ -70,7 +70,7 @@ spec fn is_before(tick: Int, line: Int, place: Place) -> Bool {
   tick < place.at or (tick == place.at and line < place.line)
 }
 
-spec fn jobs_before(lines: [Job], place: Place) -> [Arrival] {
+spec fn jobs_before(lines: [JobLine], place: Place) -> [Arrival] {
   arrivals_before(lines, place.at) + arrivals_at(lines[..min(place.line, lines.size)], place.at)
 }
 
@@ -82,7 +82,7 @@ pub spec fn Queue.waiting(self) -> [Arrival] {
 fn is_earlier(a: Next, b: Next) -> Bool { a.at < b.at or (a.at == b.at and a.line < b.line) }
 
 // A queue of the jobs that arrive before `end`.
-pub fn Queue.new(lines: [Job], end: Ticks) -> Queue {
+pub fn Queue.new(lines: [JobLine], end: Ticks) -> Queue {
   claim result.waiting() == arrivals_before(lines, end)
 
   firsts = List.filled_by(lines.size, line => Next { at: lines[line].at, line })

@@ -5,7 +5,7 @@ import ./processor { Processor, Step, cleanup_owed_after, runs }
 import ./protected { Kernel }
 import ./rules { Situation }
 import ./unprotected
-import ./workload { Activity, Job, Workload, arrived_by }
+import ./workload { Activity, JobLine, Workload, arrived_by }
 
 pub type Policy = unprotected | protected
 
@@ -17,8 +17,8 @@ pub type Run {
   pub readonly activity: ProofOnly<Activity>,
 }
   claim @workload.has_work
-    == who_has_work(@processor().machine, @activity.jobs, @processor().history)
-  claim holds_unfinished_work(@workload, @activity.jobs, @processor().history)
+    == who_has_work(@processor().machine, @activity.lines, @processor().history)
+  claim holds_unfinished_work(@workload, @activity.lines, @processor().history)
 
   // The cleanup that's owed is never more than the activity's switch. If it gives none, it has the
   // machine's.
@@ -41,7 +41,7 @@ spec fn follows(
   step: Step,
 ) -> Bool {
   switch = activity.switch_on(machine)
-  has_work = who_has_work(machine, activity.jobs, before)
+  has_work = who_has_work(machine, activity.lines, before)
   match policy {
     :unprotected => step == unprotected.step_after(machine, switch, before, has_work)
     :protected => Situation { machine, switch, before, has_work }.permits(step)
@@ -49,11 +49,11 @@ spec fn follows(
 }
 
 // The work that's waiting, and that's still to come, is what the jobs bring less what's been done.
-spec fn holds_unfinished_work(workload: Workload, jobs: [Job], history: [Step]) -> Bool {
+spec fn holds_unfinished_work(workload: Workload, lines: [JobLine], history: [Step]) -> Bool {
   every id in 0..workload.has_work.size {
     every tick: Ticks {
       if tick >= history.size {
-        workload.backlog_at(id, tick) == arrived_by(jobs, id, tick) - work_done(history, id)
+        workload.backlog_at(id, tick) == arrived_by(lines, id, tick) - work_done(history, id)
       }
     }
   }
@@ -61,9 +61,9 @@ spec fn holds_unfinished_work(workload: Workload, jobs: [Job], history: [Step]) 
 
 // For each task, whether its jobs have brought more work than it did in these steps. A job that
 // arrives in the very next tick counts.
-pub spec fn who_has_work(machine: Machine, jobs: [Job], history: [Step]) -> [Bool] {
+pub spec fn who_has_work(machine: Machine, lines: [JobLine], history: [Step]) -> [Bool] {
   range_list(0, machine.tasks.size)
-    .map(id => arrived_by(jobs, id, history.size) > work_done(history, id))
+    .map(id => arrived_by(lines, id, history.size) > work_done(history, id))
 }
 
 pub spec fn work_done(history: [Step], id: Int) -> Int {
@@ -83,7 +83,7 @@ pub fn Run.new(machine: Machine, policy: Policy, activity: Activity) -> Run {
     :protected => :protected(Kernel(machine, switch))
   }
 
-  var workload = Workload(activity.jobs, machine.tasks.size)
+  var workload = Workload(activity.lines, machine.tasks.size)
   workload.admit(0)
   Run { scheduler, workload, activity: proof_only(activity) }
 }
@@ -125,9 +125,9 @@ pub fn Run.tick(edit self) -> Step {
 
   // The step's work has been taken off, and admitting the next tick's jobs changes no total.
   prove @scheduler.processor().history == start.history + [step]
-  prove holds_unfinished_work(@workload, @activity.jobs, start.history + [step])
+  prove holds_unfinished_work(@workload, @activity.lines, start.history + [step])
   @workload.admit(@scheduler.processor().now)
-  prove holds_unfinished_work(@workload, @activity.jobs, start.history + [step])
+  prove holds_unfinished_work(@workload, @activity.lines, start.history + [step])
   step
 }
 

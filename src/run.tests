@@ -2,23 +2,23 @@ import ./drawn { Drawn }
 import ./model
 import ./samples { confidential, letter, ordinary }
 
-fn schedule(policy: Policy, jobs: [Job]) -> Text {
+fn schedule(policy: Policy, lines: [JobLine]) -> Text {
   machine = Machine { tasks: [confidential(2, 6), ordinary(2, 6)], longest_switch: 1 }
-  var run = Run(machine, policy, Activity { jobs }), letters = ""
+  var run = Run(machine, policy, Activity { lines }), letters = ""
   for _ in 0..18 { letters.push_char(letter(run.tick())) }
   letters
 }
 
 test "a job that's larger than the budget carries on in the next period" {
-  jobs = [Job { task: 0, at: 0, work: 3 }]
-  expect schedule(:unprotected, jobs) == "AA~bb.A~bb..bb...."
-  expect schedule(:protected, jobs) == "AA~bb.A~=bb.===bb."
+  lines = [JobLine { task: 0, at: 0, work: 3 }]
+  expect schedule(:unprotected, lines) == "AA~bb.A~bb..bb...."
+  expect schedule(:protected, lines) == "AA~bb.A~=bb.===bb."
 }
 
 test "a job can run in the tick in which it arrives" {
-  jobs = [Job { task: 0, at: 1, work: 1, interval: 6 }]
-  expect schedule(:unprotected, jobs) == "bA~b..bA~b..bA~b.."
-  expect schedule(:protected, jobs) == "=A~bb.=A~bb.=A~bb."
+  lines = [JobLine { task: 0, at: 1, work: 1, interval: 6 }]
+  expect schedule(:unprotected, lines) == "bA~b..bA~b..bA~b.."
+  expect schedule(:protected, lines) == "=A~bb.=A~bb.=A~bb."
 }
 
 fn steps_of(machine: Machine, policy: Policy, activity: Activity, ticks: Int) -> List<Step> {
@@ -29,7 +29,7 @@ fn steps_of(machine: Machine, policy: Policy, activity: Activity, ticks: Int) ->
 
 test "a task can use two periods' budgets back to back" {
   machine = Machine { tasks: [confidential(3, 10)], longest_switch: 1 }
-  activity = Activity { jobs: [Job { task: 0, at: 7, work: 6 }] }
+  activity = Activity { lines: [JobLine { task: 0, at: 7, work: 6 }] }
   expect steps_of(machine, each(Policy.all), activity, 13)[7..]
     .all(step => step == :confidential(0))
 }
@@ -45,11 +45,11 @@ test "every step of a run is the model's" (drawn: Drawn) {
 // Few drawn runs have work that could use saved time, so this adds a lowest task that always has
 // some.
 test "with lower work waiting, every step is the model's, whatever the switch" (drawn: Drawn) {
-  var machine = drawn.machine(), jobs = drawn.activity(:first).jobs
-  jobs.push(Job { task: machine.tasks.size, at: 0, work: drawn.ticks })
+  var machine = drawn.machine(), lines = drawn.activity(:first).lines
+  lines.push(JobLine { task: machine.tasks.size, at: 0, work: drawn.ticks })
   machine.tasks.push(confidential(4, 9))
   for switch in 0..=machine.longest_switch {
-    activity = Activity { jobs, switch }
+    activity = Activity { lines, switch }
     expect steps_of(machine, :protected, activity, drawn.ticks)
       == model.steps_of(machine, :protected, activity, drawn.ticks)
   }
@@ -59,8 +59,8 @@ test "with lower work waiting, every step is the model's, whatever the switch" (
 test "with a long switch, every step is the model's, whenever the work arrives" {
   tasks = [confidential(12, 50), ordinary(3, 40), confidential(20, 70)]
   machine = Machine { tasks, longest_switch: each(9, 30) }
-  jobs = [Job { task: 0, at: each(0..50), work: 12 }, Job { task: 2, at: 30, work: 25 }]
-  activity = Activity { jobs, switch: each(none, 6) }
+  lines = [JobLine { task: 0, at: each(0..50), work: 12 }, JobLine { task: 2, at: 30, work: 25 }]
+  activity = Activity { lines, switch: each(none, 6) }
   expect steps_of(machine, :protected, activity, 150)
     == model.steps_of(machine, :protected, activity, 150)
 }
@@ -69,15 +69,15 @@ test "with a long switch, every step is the model's, whenever the work arrives" 
 test "a lower confidential task's late work can cost a higher one every second period" {
   tasks = [confidential(1, 10), ordinary(8, 20), confidential(3, 20)]
   machine = Machine { tasks, longest_switch: 3 }
-  jobs = [
-    Job { task: 0, at: 0, work: 1, interval: 10 },
-    Job { task: 2, at: 17, work: 2, interval: 20 },
+  lines = [
+    JobLine { task: 0, at: 0, work: 1, interval: 10 },
+    JobLine { task: 2, at: 17, work: 2, interval: 20 },
   ]
 
-  expect steps_of(machine, :unprotected, Activity { jobs }, 1000)
+  expect steps_of(machine, :unprotected, Activity { lines }, 1000)
       .count(step => step == :confidential(0))
     == 100
-  expect steps_of(machine, :protected, Activity { jobs }, 1000)
+  expect steps_of(machine, :protected, Activity { lines }, 1000)
       .count(step => step == :confidential(0))
     == 51
 }
@@ -85,14 +85,14 @@ test "a lower confidential task's late work can cost a higher one every second p
 // So no time is set aside that confidential tasks could never use.
 test "on any machine, there's an activity that protection costs nothing" (drawn: Drawn) {
   machine = drawn.machine()
-  var jobs = List<Job>()
+  var lines = List<JobLine>()
   for at, step in model.busiest_run(machine, drawn.ticks) {
-    if step is :confidential(task) { jobs.push(Job { task, at, work: 1 }) }
+    if step is :confidential(task) { lines.push(JobLine { task, at, work: 1 }) }
   }
 
-  steps = steps_of(machine, :protected, Activity { jobs }, drawn.ticks)
+  steps = steps_of(machine, :protected, Activity { lines }, drawn.ticks)
   expect not steps.has(:padding)
-  expect steps == steps_of(machine, :unprotected, Activity { jobs }, drawn.ticks)
+  expect steps == steps_of(machine, :unprotected, Activity { lines }, drawn.ticks)
 }
 
 test "no run cleans up for longer than its activity's switch" (drawn: Drawn) {

@@ -7,7 +7,7 @@
 //       job ballots at 0 work 4 every 20 within 15
 //     activity routine switch 1
 import ./machine { Kind, Length, Machine, Task, TaskId, Ticks }
-import ./workload { Activity, Job }
+import ./workload { Activity, JobLine }
 
 pub data Scenario { machine: Machine, task_names: List<Text>, activities: Map<Text, Activity> }
 
@@ -49,7 +49,7 @@ type Draft {
   longest_switch: Ticks? = none,
   tasks: List<Task> = [],
   task_ids: Map<Text, TaskId> = Map(),
-  activities: Map<Text, Activity> = Map(),  // Jobs are added to the last one.
+  activities: Map<Text, Activity> = Map(),  // Job lines are added to the last one.
   own_switches: List<OwnSwitch> = [],
 }
 
@@ -81,7 +81,7 @@ fn Draft.add_line(edit self, line: Str, line_number: Int) {
     ["ordinary", ..] => @add_task(:ordinary, words[1..])
     ["confidential", ..] => @add_task(:confidential, words[1..])
     ["activity", ..] => @add_activity(words[1..], line_number)
-    ["job", ..] => @add_job(words[1..])
+    ["job", ..] => @add_job_line(words[1..])
     else => fail Problem.unknown_line
   }
 
@@ -120,7 +120,7 @@ fn Draft.add_activity(edit self, words: [Str], line_number: Int) {
   if switch is some(ticks) { @own_switches.push(OwnSwitch { line_number, ticks }) }
 }
 
-fn Draft.add_job(edit self, words: [Str]) {
+fn Draft.add_job_line(edit self, words: [Str]) {
   [name, "at", at, "work", work, ..] = words else fail Problem.bad_job
   (interval, within): (Length?, Length?) = match words[5..] {
     [] => (none, none)
@@ -134,8 +134,8 @@ fn Draft.add_job(edit self, words: [Str]) {
   task = @task_ids.get(name) else fail Problem.unknown_task
   if @tasks[task].kind == :ordinary { fail Problem.ordinary_job }
 
-  job = Job { task, at: parse_ticks(at), work: parse_length(work), interval, within }
-  @activities.value_at(@activities.size - 1).jobs.push(job)
+  line = JobLine { task, at: parse_ticks(at), work: parse_length(work), interval, within }
+  @activities.value_at(@activities.size - 1).lines.push(line)
 }
 
 // Names are printed in reports, so one mustn't be able to control the terminal.

@@ -19,10 +19,10 @@ test "a scenario is read, whatever its line ends" {
     == Machine { tasks: [ordinary(2, 10), confidential(5, 20)], longest_switch: 2 }
   expect scenario.task_names == ["mail", "wählen"]
   expect scenario.activities.keys() == ["nothing", "vote"]
-  expect scenario.activities["nothing"] == Activity { jobs: [], switch: none }
+  expect scenario.activities["nothing"] == Activity { lines: [], switch: none }
   expect scenario.activities["vote"].switch == 1
-  expect scenario.activities["vote"].jobs
-    == [Job { task: 1, at: 0, work: 4, interval: 20 }, Job { task: 1, at: 7, work: 1 }]
+  expect scenario.activities["vote"].lines
+    == [JobLine { task: 1, at: 0, work: 4, interval: 20 }, JobLine { task: 1, at: 7, work: 1 }]
 }
 
 table LineEnd | text: Str {
@@ -48,7 +48,7 @@ test "each job that an editor shows on its own line is read, or the file is refu
   if endings.find_where(ending => ending.end == :cr) is some(joined) and joined < endings.size - 1 {
     expect blamed_line(text) == 11 + joined
   } else {
-    expect parse(text).activities["drawn"].jobs.size == endings.size
+    expect parse(text).activities["drawn"].lines.size == endings.size
   }
 }
 
@@ -100,20 +100,20 @@ test "only white space may follow a carriage return in a comment" {
 
 test "a job may end with a deadline, after any interval" {
   lines = "activity due\njob wählen at 1 work 2 within 3\njob wählen at 4 work 5 every 6 within 7"
-  expect parse("{sample}\n{lines}").activities["due"].jobs == [
-    Job { task: 1, at: 1, work: 2, within: 3 },
-    Job { task: 1, at: 4, work: 5, interval: 6, within: 7 },
+  expect parse("{sample}\n{lines}").activities["due"].lines == [
+    JobLine { task: 1, at: 1, work: 2, within: 3 },
+    JobLine { task: 1, at: 4, work: 5, interval: 6, within: 7 },
   ]
 }
 
 test "a deadline is from 1 to 2^56, and comes last" {
-  job = each("job wählen at 1 work 1", "job wählen at 1 work 1 every 2")
-  expect problem_with("{job} within {each(1, 1 << 56)}") is none
-  expect problem_with("{job} within 0") == :zero_deadline
-  expect problem_with("{job} within {(1 << 56) + 1}") == :bad_number
-  expect problem_with("{job} within") == :bad_job
-  expect problem_with("{job} within 1 every 2") == :bad_job
-  expect problem_with("{job} within 1 within 2") == :bad_job
+  line = each("job wählen at 1 work 1", "job wählen at 1 work 1 every 2")
+  expect problem_with("{line} within {each(1, 1 << 56)}") is none
+  expect problem_with("{line} within 0") == :zero_deadline
+  expect problem_with("{line} within {(1 << 56) + 1}") == :bad_number
+  expect problem_with("{line} within") == :bad_job
+  expect problem_with("{line} within 1 every 2") == :bad_job
+  expect problem_with("{line} within 1 within 2") == :bad_job
 }
 
 test "an activity's switch is from 0 to the scenario's, and comes last" {
@@ -155,7 +155,7 @@ test "a damaged scenario is refused, or is one that can be run" (position: u16, 
   tasks = scenario.machine.tasks
   expect scenario.task_names.size == tasks.size
   for _, activity in scenario.activities {
-    expect activity.jobs.all(job => tasks[job.task].kind == :confidential)
+    expect activity.lines.all(line => tasks[line.task].kind == :confidential)
     expect activity.switch_on(scenario.machine) <= scenario.machine.longest_switch
   }
 }

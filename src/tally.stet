@@ -3,7 +3,7 @@ import ./busiest { busiest_step }
 import ./machine { Machine, TaskId, Ticks }
 import ./processor { Step, runs, used_this_period }
 import ./run { Run, who_has_work }
-import ./workload { Job }
+import ./workload { JobLine }
 
 pub data Tally {
   ran: List<Ticks>,     // For each task.
@@ -43,24 +43,24 @@ pub spec fn Tally.counts_each_task(self, run: Run) -> Bool {
     and @wanted.size == machine.tasks.size
     and every id, task in machine.tasks {
       @ran[id] == history.count(step => runs(step, id, task.kind))
-        and @waited(id) == ticks_waited(machine, run.activity.jobs, history, id)
+        and @waited(id) == ticks_waited(machine, run.activity.lines, history, id)
     }
 }
 
 // The ticks in which a task had work, and didn't run.
-spec fn ticks_waited(machine: Machine, jobs: [Job], history: [Step], id: Int) -> Int {
+spec fn ticks_waited(machine: Machine, lines: [JobLine], history: [Step], id: Int) -> Int {
   task = machine.tasks.get(id) else return 0
   last = history.last() else return 0
   before = history[..history.size - 1]
-  ticks_waited(machine, jobs, before, id)
-    + Int(wants_to_run(machine, jobs, before, id) and not runs(last, id, task.kind))
+  ticks_waited(machine, lines, before, id)
+    + Int(wants_to_run(machine, lines, before, id) and not runs(last, id, task.kind))
 }
 
-spec fn wants_to_run(machine: Machine, jobs: [Job], before: [Step], id: Int) -> Bool {
+spec fn wants_to_run(machine: Machine, lines: [JobLine], before: [Step], id: Int) -> Bool {
   task = machine.tasks.get(id) else return false
   match task.kind {
     :ordinary => used_this_period(before, id, task) < task.budget
-    :confidential => who_has_work(machine, jobs, before)[id]
+    :confidential => who_has_work(machine, lines, before)[id]
   }
 }
 
@@ -98,7 +98,7 @@ pub fn Tally.measure_tick(edit self, edit run: Run, busiest: Step) -> Step {
 
   prove every id in 0..start.machine.tasks.size {
     @wanted[id]
-      == (old @wanted)[id] + Int(wants_to_run(start.machine, run.activity.jobs, start.history, id))
+      == (old @wanted)[id] + Int(wants_to_run(start.machine, run.activity.lines, start.history, id))
   }
 
   step = run.tick()

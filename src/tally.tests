@@ -1,10 +1,10 @@
 import ./busiest { BusiestRun }
 import ./run { Policy }
 import ./samples { confidential, ordinary }
-import ./workload { Activity, Job }
+import ./workload { Activity, JobLine }
 
-fn measure(machine: Machine, policy: Policy, jobs: [Job], ticks: Int) -> (Tally, Run) {
-  var run = Run(machine, policy, Activity { jobs })
+fn measure(machine: Machine, policy: Policy, lines: [JobLine], ticks: Int) -> (Tally, Run) {
+  var run = Run(machine, policy, Activity { lines })
   var tally = Tally(machine)
   var busiest = BusiestRun(machine)
   for _ in 0..ticks { _ = tally.measure_tick(edit run, busiest.tick()) }
@@ -15,7 +15,7 @@ test "padding is counted by what it stands in for" {
   machine = Machine { tasks: [confidential(4, 10), ordinary(2, 10)], longest_switch: 2 }
 
   // The steps are A~====bb..
-  (tally, run) = measure(machine, :protected, [Job { task: 0, at: 0, work: 1 }], 10)
+  (tally, run) = measure(machine, :protected, [JobLine { task: 0, at: 0, work: 1 }], 10)
   expect tally == Tally {
     ran: [1, 2],
     wanted: [1, 8],
@@ -30,7 +30,7 @@ test "padding is counted by what it stands in for" {
 
 test "a confidential task that's out of budget is still waiting" {
   machine = Machine { tasks: [confidential(1, 5)], longest_switch: 0 }
-  (tally, _) = measure(machine, each(Policy.all), [Job { task: 0, at: 0, work: 2 }], 10)
+  (tally, _) = measure(machine, each(Policy.all), [JobLine { task: 0, at: 0, work: 2 }], 10)
   expect tally.ran == [2] and tally.waited(0) == 4
 }
 

@@ -1,5 +1,5 @@
 test "a task has work from a job's arrival until it's done" {
-  var workload = Workload([Job { task: 1, at: 3, work: 2 }], 2)
+  var workload = Workload([JobLine { task: 1, at: 3, work: 2 }], 2)
   workload.admit(2)
   expect workload.has_work == [false, false]
 
@@ -13,7 +13,7 @@ test "a task has work from a job's arrival until it's done" {
 }
 
 test "the largest jobs pile up exactly" {
-  var workload = Workload([Job { task: 0, at: 0, work: 1 << 56, interval: 1 }], 1)
+  var workload = Workload([JobLine { task: 0, at: 0, work: 1 << 56, interval: 1 }], 1)
   workload.admit(999)
   expect workload.backlog[0] == i128(1000) << 56
 }
@@ -21,12 +21,13 @@ test "the largest jobs pile up exactly" {
 type Small = Int where 1 <= it <= 9
 
 test "jobs in any order arrive when their lines say" (drawn: List<(Small, Small, Small?)>) {
-  jobs = drawn.map(((at, work, interval)) => Job { task: 0, at, work, interval })
-  var workload = Workload(jobs, 1), total = 0
+  lines = drawn.map(((at, work, interval)) => JobLine { task: 0, at, work, interval })
+  var workload = Workload(lines, 1), total = 0
   for now in 0..30 {
-    for job in jobs {
-      is_repeat = job.interval is some(interval) and now > job.at and (now - job.at) % interval == 0
-      if now == job.at or is_repeat { total += job.work }
+    for line in lines {
+      is_repeat =
+        line.interval is some(interval) and now > line.at and (now - line.at) % interval == 0
+      if now == line.at or is_repeat { total += line.work }
     }
 
     workload.admit(now)

@@ -1,6 +1,6 @@
 part of deadlines
 
-proof fn repeats_by_interval(line: Job, from: Int, tick: Int) {
+proof fn repeats_by_interval(line: JobLine, from: Int, tick: Int) {
   decreases max(tick - from, 0)
   claim if line.interval is some(interval) {
     arrives(line, from, tick) == (tick >= from and (tick - from) % interval == 0)
@@ -12,9 +12,9 @@ proof fn repeats_by_interval(line: Job, from: Int, tick: Int) {
 }
 
 // An ordinary task has one job for each period that has begun.
-proof fn jobs_are_periods(task: Task, id: TaskId, jobs: [Job], end: Ticks) {
-  spec lines = lines_of(task, id, jobs)
-  spec periods = arrivals_before(lines, end)
+proof fn jobs_are_periods(task: Task, id: TaskId, lines: [JobLine], end: Ticks) {
+  spec own = lines_of(task, id, lines)
+  spec periods = arrivals_before(own, end)
   claim if task.kind == :ordinary { periods.size == (end + task.period - 1) / task.period }
   claim if task.kind == :ordinary {
     every index, job in periods {
@@ -25,9 +25,9 @@ proof fn jobs_are_periods(task: Task, id: TaskId, jobs: [Job], end: Ticks) {
   claim if task.kind == :ordinary { are_periods(periods) }
 
   if end > 0 and task.kind == :ordinary {
-    jobs_are_periods(task, id, jobs, end - 1)
-    repeats_by_interval(lines[0], 0, end - 1)
-    prove arrivals_at(lines, end - 1).size == Int((end - 1) % task.period == 0)
+    jobs_are_periods(task, id, lines, end - 1)
+    repeats_by_interval(own[0], 0, end - 1)
+    prove arrivals_at(own, end - 1).size == Int((end - 1) % task.period == 0)
   }
 }
 
@@ -35,20 +35,20 @@ proof fn jobs_are_periods(task: Task, id: TaskId, jobs: [Job], end: Ticks) {
 proof fn budget_left_is_open_period(
   task: Task,
   id: TaskId,
-  jobs: [Job],
+  lines: [JobLine],
   history: [Step],
   end: Ticks,
 ) {
   require history.size < end
 
-  spec periods = arrivals_before(lines_of(task, id, jobs), end)
+  spec periods = arrivals_before(lines_of(task, id, lines), end)
   spec ran = ticks_run(history, id, task.kind)
   claim if task.kind == :ordinary and used_this_period(history, id, task) < task.budget {
     has_open_period(periods, ran, history.size)
   }
 
   if task.kind == :ordinary {
-    jobs_are_periods(task, id, jobs, end)
+    jobs_are_periods(task, id, lines, end)
     spec index = history.size / task.period
     ticks_in_period(history, id, periods, index)
 
@@ -110,7 +110,7 @@ proof fn ticks_run_are_steps(history: [Step], id: Int, kind: Kind) {
   if history.size > 0 { ticks_run_are_steps(history[..history.size - 1], id, kind) }
 }
 
-proof fn one_line_brings(line: Job, from: Int, id: Int, tick: Int) {
+proof fn one_line_brings(line: JobLine, from: Int, id: Int, tick: Int) {
   decreases max(tick + 1 - from, 0)
   claim work_from(line, from, id, tick) - work_from(line, from, id, tick - 1)
     == if line.task == id and arrives(line, from, tick) { line.work } else { 0 }
@@ -120,28 +120,28 @@ proof fn one_line_brings(line: Job, from: Int, id: Int, tick: Int) {
   }
 }
 
-proof fn one_tick_brings(jobs: [Job], id: TaskId, tick: Ticks) {
-  claim work_of(arrivals_at(jobs.filter(job => job.task == id), tick))
-    == arrived_by(jobs, id, tick) - arrived_by(jobs, id, tick - 1)
+proof fn one_tick_brings(lines: [JobLine], id: TaskId, tick: Ticks) {
+  claim work_of(arrivals_at(lines.filter(line => line.task == id), tick))
+    == arrived_by(lines, id, tick) - arrived_by(lines, id, tick - 1)
 
-  if jobs.last() is some(last) {
-    one_tick_brings(jobs[..jobs.size - 1], id, tick)
+  if lines.last() is some(last) {
+    one_tick_brings(lines[..lines.size - 1], id, tick)
     one_line_brings(last, last.at, id, tick)
   }
 }
 
 // The jobs in a queue bring exactly the work that the scheduler is given.
-proof fn arrivals_bring_all_work(jobs: [Job], id: TaskId, end: Ticks) {
-  claim work_of(arrivals_before(jobs.filter(job => job.task == id), end))
-    == arrived_by(jobs, id, end - 1)
+proof fn arrivals_bring_all_work(lines: [JobLine], id: TaskId, end: Ticks) {
+  claim work_of(arrivals_before(lines.filter(line => line.task == id), end))
+    == arrived_by(lines, id, end - 1)
 
   if end > 0 {
-    arrivals_bring_all_work(jobs, id, end - 1)
-    one_tick_brings(jobs, id, end - 1)
+    arrivals_bring_all_work(lines, id, end - 1)
+    one_tick_brings(lines, id, end - 1)
   }
 }
 
-proof fn arrivals_grow(lines: [Job], from: Ticks, to: Ticks) {
+proof fn arrivals_grow(lines: [JobLine], from: Ticks, to: Ticks) {
   require from <= to
   claim arrivals_before(lines, from).is_prefix_of(arrivals_before(lines, to))
 
@@ -149,21 +149,21 @@ proof fn arrivals_grow(lines: [Job], from: Ticks, to: Ticks) {
 }
 
 // If the jobs before this one don't cover the work that has arrived by a tick, it has arrived too.
-proof fn has_arrived(jobs: [Job], id: TaskId, end: Ticks, index: Int, tick: Ticks) {
-  spec lines = jobs.filter(job => job.task == id)
-  spec all = arrivals_before(lines, end)
+proof fn has_arrived(lines: [JobLine], id: TaskId, end: Ticks, index: Int, tick: Ticks) {
+  spec own = lines.filter(line => line.task == id)
+  spec all = arrivals_before(own, end)
 
-  require tick < end, 0 <= index < all.size, work_of(all[..index]) < arrived_by(jobs, id, tick)
+  require tick < end, 0 <= index < all.size, work_of(all[..index]) < arrived_by(lines, id, tick)
 
   claim all[index].at <= tick
 
-  arrivals_bring_all_work(jobs, id, tick + 1)
-  arrivals_grow(lines, tick + 1, end)
+  arrivals_bring_all_work(lines, id, tick + 1)
+  arrivals_grow(own, tick + 1, end)
 }
 
 proof fn work_waits_for_arrival(run: Run, id: TaskId, index: Int) {
   spec history = run.processor().history
-  spec jobs = arrivals_before(run.activity.jobs.filter(job => job.task == id), history.size)
+  spec jobs = arrivals_before(run.activity.lines.filter(line => line.task == id), history.size)
   spec ran = ticks_run(history, id, :confidential)
 
   require id < run.processor().machine.tasks.size, 0 <= index < jobs.size
@@ -173,7 +173,7 @@ proof fn work_waits_for_arrival(run: Run, id: TaskId, index: Int) {
   ticks_run_are_steps(history, id, :confidential)
   prove every count in work_of(jobs[..index])..ran.size { jobs[index].at <= ran[count] } by {
     runs_only_with_work(run, id, ran[count])
-    has_arrived(run.activity.jobs, id, history.size, index, ran[count])
+    has_arrived(run.activity.lines, id, history.size, index, ran[count])
   }
 }
 
@@ -182,5 +182,5 @@ proof fn runs_only_with_work(run: Run, id: TaskId, tick: Ticks) {
 
   require tick < history.size, history[tick] == :confidential(id)
 
-  claim work_done(history[..tick], id) < arrived_by(run.activity.jobs, id, tick)
+  claim work_done(history[..tick], id) < arrived_by(run.activity.lines, id, tick)
 }

@@ -1,7 +1,7 @@
 part of queue
 
 // Moving on from one place to another only adds jobs, and only those that arrive between the two.
-proof fn jobs_between(lines: [Job], from: Place, to: Place) {
+proof fn jobs_between(lines: [JobLine], from: Place, to: Place) {
   require from.line <= lines.size, to.line <= lines.size, not is_before(to.at, to.line, from)
   decreases (to.at, to.line)
   claim jobs_before(lines, from).is_prefix_of(jobs_before(lines, to))
@@ -15,7 +15,7 @@ proof fn jobs_between(lines: [Job], from: Place, to: Place) {
   }
 }
 
-spec fn is_quiet(lines: [Job], from: Place, to: Place) -> Bool {
+spec fn is_quiet(lines: [JobLine], from: Place, to: Place) -> Bool {
   every tick: Int {
     every line in 0..lines.size {
       if not is_before(tick, line, from) and is_before(tick, line, to) {
@@ -62,7 +62,7 @@ proof fn heap_has_first_job(queue: Queue) {
   }
 }
 
-proof fn next_job(lines: [Job], front: Place, next: Place, end: Ticks) {
+proof fn next_job(lines: [JobLine], front: Place, next: Place, end: Ticks) {
   require front.line <= lines.size, next.line < lines.size <= 1 << 56, next.at < end
   require not is_before(next.at, next.line, front), is_quiet(lines, front, next)
   require arrives(lines[next.line], lines[next.line].at, next.at)
@@ -76,7 +76,7 @@ proof fn next_job(lines: [Job], front: Place, next: Place, end: Ticks) {
   jobs_between(lines, after, Place { at: end, line: 0 })
 }
 
-proof fn no_next_job(lines: [Job], front: Place, end: Ticks) {
+proof fn no_next_job(lines: [JobLine], front: Place, end: Ticks) {
   spec last = Place { at: end, line: 0 }
 
   require front.line <= lines.size, is_quiet(lines, front, last)
