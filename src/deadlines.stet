@@ -6,7 +6,7 @@ import ./ledger {
 }
 import ./machine { Kind, Length, Machine, Task, TaskId, Ticks }
 import ./processor { Step, runs, used_this_period }
-import ./queue { Arrival, arrival_of, arrivals_at, arrivals_before, arrives }
+import ./queue { Job, arrives, job_of, jobs_at, jobs_before }
 import ./run { Policy, Run, work_done }
 import ./score { Outcome, Score }
 import ./workload { Activity, JobLine, arrived_by, work_from }
@@ -59,7 +59,7 @@ spec fn outcomes_in(run: Run, shift: Ticks, id: TaskId) -> [Outcome] {
   task = processor.machine.tasks.get(id) else return []
   outcomes_of(
     Subject { task: id, kind: task.kind, ticks: processor.now, shift },
-    arrivals_before(lines_of(task, id, run.activity.lines), processor.now),
+    jobs_before(lines_of(task, id, run.activity.lines), processor.now),
     ticks_run(processor.history, id, task.kind),
   )
 }
@@ -116,7 +116,7 @@ spec fn follows(ledger: Ledger, run: Run, id: TaskId, ticks: Ticks, shift: Ticks
   processor = run.processor()
   task = processor.machine.tasks.get(id) else return false
   ledger.subject == Subject { task: id, kind: task.kind, ticks, shift }
-    and ledger.jobs() == arrivals_before(lines_of(task, id, run.activity.lines), ticks)
+    and ledger.jobs() == jobs_before(lines_of(task, id, run.activity.lines), ticks)
     and ledger.ran == ticks_run(processor.history, id, task.kind)
     and ledger.is_exact(processor.now)
 }
@@ -223,7 +223,7 @@ pub spec fn reaches_first_deadlines(
     if task.kind == :ordinary { task.period <= ticks }
   })
     and every line in activity.lines {
-      if arrival_of(line, line.at).due is some(due) { due + shifts - 1 <= ticks }
+      if job_of(line, line.at).due is some(due) { due + shifts - 1 <= ticks }
     }
 }
 
@@ -285,7 +285,7 @@ pub proof fn done_jobs_had_the_time(run: Run, shift: Ticks, id: TaskId) {
 
   spec task = run.processor().machine.tasks[id]
   spec history = run.processor().history
-  spec jobs = arrivals_before(lines_of(task, id, run.activity.lines), history.size)
+  spec jobs = jobs_before(lines_of(task, id, run.activity.lines), history.size)
   spec ran = ticks_run(history, id, task.kind)
   ticks_run_are_steps(history, id, task.kind)
   prove every index in 0..jobs.size {

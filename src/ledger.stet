@@ -2,7 +2,7 @@
 part proofs/ledger
 
 import ./machine { Kind, TaskId, Ticks }
-import ./queue { Arrival, Queue, arrivals_before }
+import ./queue { Job, Queue, jobs_before }
 import ./score { Outcome, Score }
 import ./workload { JobLine }
 
@@ -10,7 +10,7 @@ import ./workload { JobLine }
 pub data Subject { task: TaskId, kind: Kind, ticks: Ticks, shift: Ticks }
 
 // What became of each of these jobs, if their task ran in these ticks.
-pub spec fn outcomes_of(subject: Subject, jobs: [Arrival], ran: [Ticks]) -> [Outcome] {
+pub spec fn outcomes_of(subject: Subject, jobs: [Job], ran: [Ticks]) -> [Outcome] {
   claim result.size == jobs.size
   claim every index, outcome in result { outcome == outcome_of(subject, jobs, index, ran) }
 
@@ -18,7 +18,7 @@ pub spec fn outcomes_of(subject: Subject, jobs: [Arrival], ran: [Ticks]) -> [Out
 }
 
 // A job is done just after the tick that completes its work.
-pub spec fn outcome_of(subject: Subject, jobs: [Arrival], index: Int, ran: [Ticks]) -> Outcome {
+pub spec fn outcome_of(subject: Subject, jobs: [Job], index: Int, ran: [Ticks]) -> Outcome {
   require 0 <= index < jobs.size
 
   Subject { task, kind, ticks, shift } = subject
@@ -29,7 +29,7 @@ pub spec fn outcome_of(subject: Subject, jobs: [Arrival], index: Int, ran: [Tick
 
 // The ticks that a job could use. A confidential one gets what the jobs before it leave, and an
 // ordinary one gets those of its own period.
-pub spec fn ticks_for(kind: Kind, jobs: [Arrival], index: Int, ran: [Ticks]) -> [Ticks] {
+pub spec fn ticks_for(kind: Kind, jobs: [Job], index: Int, ran: [Ticks]) -> [Ticks] {
   require 0 <= index < jobs.size
 
   match kind {
@@ -38,23 +38,23 @@ pub spec fn ticks_for(kind: Kind, jobs: [Arrival], index: Int, ran: [Ticks]) -> 
   }
 }
 
-pub spec fn work_of(jobs: [Arrival]) -> Int {
+pub spec fn work_of(jobs: [Job]) -> Int {
   claim result >= 0
 
   jobs.sum(job => job.work)
 }
 
-pub spec fn is_due(job: Arrival, tick: Int) -> Bool { job.due is some(due) and due <= tick }
+pub spec fn is_due(job: Job, tick: Int) -> Bool { job.due is some(due) and due <= tick }
 
 // Each job is due by the time that any later one arrives, as periods are.
-pub spec fn are_periods(jobs: [Arrival]) -> Bool {
+pub spec fn are_periods(jobs: [Job]) -> Bool {
   every index, job in jobs {
     every later in index + 1..jobs.size { job.at <= jobs[later].at and is_due(job, jobs[later].at) }
   }
 }
 
 // This tick is in a period whose work isn't finished.
-pub spec fn has_open_period(jobs: [Arrival], ran: [Ticks], now: Int) -> Bool {
+pub spec fn has_open_period(jobs: [Job], ran: [Ticks], now: Int) -> Bool {
   any index, job in jobs {
     job.at <= now
       and not is_due(job, now)
@@ -70,7 +70,7 @@ pub type Ledger {
   pub readonly ran: ProofOnly<List<Ticks>>,
 }
 
-pub spec fn Ledger.jobs(self) -> [Arrival] { arrivals_before(@queue.lines, @queue.end) }
+pub spec fn Ledger.jobs(self) -> [Job] { jobs_before(@queue.lines, @queue.end) }
 
 // The score and the queue are right, and stay so until the task next runs, at `now` or later.
 pub spec fn Ledger.is_exact(self, now: Int) -> Bool {
@@ -91,7 +91,7 @@ spec fn Ledger.splits_jobs(self) -> Bool {
 // The jobs before `first` can take no more work, and those after it have had none.
 spec fn has_reached(
   kind: Kind,
-  jobs: [Arrival],
+  jobs: [Job],
   ran: [Ticks],
   first: Int,
   worked: Int,
@@ -113,7 +113,7 @@ spec fn has_reached(
 
 pub fn Ledger.new(subject: Subject, lines: [JobLine]) -> Ledger {
   claim result.subject == subject and result.ran.is_empty()
-  claim result.jobs() == arrivals_before(lines, subject.ticks)
+  claim result.jobs() == jobs_before(lines, subject.ticks)
   claim if subject.kind == :confidential or are_periods(result.jobs()) { result.is_exact(0) }
 
   Ledger {
@@ -168,7 +168,7 @@ pub fn Ledger.close(take self) -> Score {
 }
 
 // Moves the first job from the queue to the score.
-fn Ledger.settle(edit self, job: Arrival, done: Int?) {
+fn Ledger.settle(edit self, job: Job, done: Int?) {
   proved require @splits_jobs() and @queue.waiting().first() == job
   proved require done == outcome_of(@subject, @jobs(), @score.jobs, @ran).done
   claim @subject == old @subject and @jobs() == (old self).jobs() and @ran == old @ran

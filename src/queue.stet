@@ -5,23 +5,23 @@ part proofs/queue
 import ./machine { Length, Ticks }
 import ./workload { JobLine }
 
-// One job, which is one arrival of a job line.
-pub data Arrival { at: Ticks, work: Length, due: Int? }
+// The work that a job line brings each time that it arrives. `due` is its deadline, if it has one.
+pub data Job { at: Ticks, work: Length, due: Int? }
 
 // Every job that arrives before `end`, in order of arrival and then of their lines.
-pub spec fn arrivals_before(lines: [JobLine], end: Ticks) -> [Arrival] {
+pub spec fn jobs_before(lines: [JobLine], end: Ticks) -> [Job] {
   claim every job in result { job.at < end }
 
   if end == 0 { return [] }
-  arrivals_before(lines, end - 1) + arrivals_at(lines, end - 1)
+  jobs_before(lines, end - 1) + jobs_at(lines, end - 1)
 }
 
-pub spec fn arrivals_at(lines: [JobLine], tick: Ticks) -> [Arrival] {
+pub spec fn jobs_at(lines: [JobLine], tick: Ticks) -> [Job] {
   claim every job in result { job.at == tick }
 
   last = lines.last() else return []
-  earlier = arrivals_at(lines[..lines.size - 1], tick)
-  if arrives(last, last.at, tick) { earlier + [arrival_of(last, tick)] } else { earlier }
+  earlier = jobs_at(lines[..lines.size - 1], tick)
+  if arrives(last, last.at, tick) { earlier + [job_of(last, tick)] } else { earlier }
 }
 
 // Whether a line that arrives at `from` brings a job at `tick`, which may be that very one.
@@ -32,10 +32,10 @@ pub spec fn arrives(line: JobLine, from: Int, tick: Int) -> Bool {
   line.interval is some(interval) and arrives(line, from + interval, tick)
 }
 
-pub spec fn arrival_of(line: JobLine, at: Ticks) -> Arrival {
-  if line.within is some(limit) { return Arrival { at, work: line.work, due: at + limit } }
-  if line.interval is some(interval) { return Arrival { at, work: line.work, due: at + interval } }
-  Arrival { at, work: line.work, due: none }
+pub spec fn job_of(line: JobLine, at: Ticks) -> Job {
+  if line.within is some(limit) { return Job { at, work: line.work, due: at + limit } }
+  if line.interval is some(interval) { return Job { at, work: line.work, due: at + interval } }
+  Job { at, work: line.work, due: none }
 }
 
 // The first arrival of a line that's still in the queue. `line` is the line's position.
@@ -51,7 +51,7 @@ pub type Queue {
   front: ProofOnly<Place>,  // The jobs before this place have been removed.
 }
   claim is_heap(@heap.items(), is_earlier) and @front.line <= @lines.size
-  claim jobs_before(@lines, @front).is_prefix_of(arrivals_before(@lines, @end))
+  claim jobs_ahead_of(@lines, @front).is_prefix_of(jobs_before(@lines, @end))
   claim every next in @heap.items() { next.at >= 0 and next.line < @lines.size }
 
   // Each job that hasn't been removed is still to come from the heap, just once.
@@ -70,20 +70,20 @@ spec fn is_before(tick: Int, line: Int, place: Place) -> Bool {
   tick < place.at or (tick == place.at and line < place.line)
 }
 
-spec fn jobs_before(lines: [JobLine], place: Place) -> [Arrival] {
-  arrivals_before(lines, place.at) + arrivals_at(lines[..min(place.line, lines.size)], place.at)
+spec fn jobs_ahead_of(lines: [JobLine], place: Place) -> [Job] {
+  jobs_before(lines, place.at) + jobs_at(lines[..min(place.line, lines.size)], place.at)
 }
 
 // The jobs that are still in the queue.
-pub spec fn Queue.waiting(self) -> [Arrival] {
-  arrivals_before(@lines, @end)[jobs_before(@lines, @front).size..]
+pub spec fn Queue.waiting(self) -> [Job] {
+  jobs_before(@lines, @end)[jobs_ahead_of(@lines, @front).size..]
 }
 
 fn is_earlier(a: Next, b: Next) -> Bool { a.at < b.at or (a.at == b.at and a.line < b.line) }
 
 // A queue of the jobs that arrive before `end`.
 pub fn Queue.new(lines: [JobLine], end: Ticks) -> Queue {
-  claim result.waiting() == arrivals_before(lines, end)
+  claim result.waiting() == jobs_before(lines, end)
 
   firsts = List.filled_by(lines.size, line => Next { at: lines[line].at, line })
   Queue {
@@ -94,7 +94,7 @@ pub fn Queue.new(lines: [JobLine], end: Ticks) -> Queue {
   }
 }
 
-pub fn Queue.first(self) -> Arrival? {
+pub fn Queue.first(self) -> Job? {
   claim result == @waiting().first()
 
   proof heap_has_first_job(self)
@@ -102,7 +102,7 @@ pub fn Queue.first(self) -> Arrival? {
   if next.at >= @end { return none }
 
   line = @lines[next.line]
-  Arrival { at: next.at, work: line.work, due: line.time_allowed().map(ticks => next.at + ticks) }
+  Job { at: next.at, work: line.work, due: line.time_allowed().map(ticks => next.at + ticks) }
 }
 
 pub fn Queue.remove_first(edit self) {

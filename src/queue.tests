@@ -1,5 +1,5 @@
-fn drained(lines: [JobLine], end: Ticks) -> List<Arrival> {
-  var queue = Queue(lines, end), jobs = List<Arrival>()
+fn drained(lines: [JobLine], end: Ticks) -> List<Job> {
+  var queue = Queue(lines, end), jobs = List<Job>()
   while queue.first() is some(job) {
     jobs.push(job)
     queue.remove_first()
@@ -33,5 +33,5 @@ test "a job is due as its line says, or else when it next arrives, or else never
 test "a job can be due after the last tick that a run can have" {
   most = 1 << 56
   expect drained([JobLine { task: 0, at: most - 1, work: most, interval: most }], most)
-    == [Arrival { at: most - 1, work: most, due: 2 * most - 1 }]
+    == [Job { at: most - 1, work: most, due: 2 * most - 1 }]
 }

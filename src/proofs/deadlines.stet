@@ -14,7 +14,7 @@ proof fn repeats_by_interval(line: JobLine, from: Int, tick: Int) {
 // An ordinary task has one job for each period that has begun.
 proof fn jobs_are_periods(task: Task, id: TaskId, lines: [JobLine], end: Ticks) {
   spec own = lines_of(task, id, lines)
-  spec periods = arrivals_before(own, end)
+  spec periods = jobs_before(own, end)
   claim if task.kind == :ordinary { periods.size == (end + task.period - 1) / task.period }
   claim if task.kind == :ordinary {
     every index, job in periods {
@@ -27,7 +27,7 @@ proof fn jobs_are_periods(task: Task, id: TaskId, lines: [JobLine], end: Ticks) 
   if end > 0 and task.kind == :ordinary {
     jobs_are_periods(task, id, lines, end - 1)
     repeats_by_interval(own[0], 0, end - 1)
-    prove arrivals_at(own, end - 1).size == Int((end - 1) % task.period == 0)
+    prove jobs_at(own, end - 1).size == Int((end - 1) % task.period == 0)
   }
 }
 
@@ -41,7 +41,7 @@ proof fn budget_left_is_open_period(
 ) {
   require history.size < end
 
-  spec periods = arrivals_before(lines_of(task, id, lines), end)
+  spec periods = jobs_before(lines_of(task, id, lines), end)
   spec ran = ticks_run(history, id, task.kind)
   claim if task.kind == :ordinary and used_this_period(history, id, task) < task.budget {
     has_open_period(periods, ran, history.size)
@@ -57,7 +57,7 @@ proof fn budget_left_is_open_period(
   }
 }
 
-proof fn ticks_in_period(history: [Step], id: Int, periods: [Arrival], index: Int) {
+proof fn ticks_in_period(history: [Step], id: Int, periods: [Job], index: Int) {
   require history.size <= 1 << 56,
     0 <= index < periods.size,
     not is_due(periods[index], history.size)
@@ -121,7 +121,7 @@ proof fn one_line_brings(line: JobLine, from: Int, id: Int, tick: Int) {
 }
 
 proof fn one_tick_brings(lines: [JobLine], id: TaskId, tick: Ticks) {
-  claim work_of(arrivals_at(lines.filter(line => line.task == id), tick))
+  claim work_of(jobs_at(lines.filter(line => line.task == id), tick))
     == arrived_by(lines, id, tick) - arrived_by(lines, id, tick - 1)
 
   if lines.last() is some(last) {
@@ -131,39 +131,39 @@ proof fn one_tick_brings(lines: [JobLine], id: TaskId, tick: Ticks) {
 }
 
 // The jobs in a queue bring exactly the work that the scheduler is given.
-proof fn arrivals_bring_all_work(lines: [JobLine], id: TaskId, end: Ticks) {
-  claim work_of(arrivals_before(lines.filter(line => line.task == id), end))
+proof fn jobs_bring_all_work(lines: [JobLine], id: TaskId, end: Ticks) {
+  claim work_of(jobs_before(lines.filter(line => line.task == id), end))
     == arrived_by(lines, id, end - 1)
 
   if end > 0 {
-    arrivals_bring_all_work(lines, id, end - 1)
+    jobs_bring_all_work(lines, id, end - 1)
     one_tick_brings(lines, id, end - 1)
   }
 }
 
-proof fn arrivals_grow(lines: [JobLine], from: Ticks, to: Ticks) {
+proof fn jobs_only_grow(lines: [JobLine], from: Ticks, to: Ticks) {
   require from <= to
-  claim arrivals_before(lines, from).is_prefix_of(arrivals_before(lines, to))
+  claim jobs_before(lines, from).is_prefix_of(jobs_before(lines, to))
 
-  if from < to { arrivals_grow(lines, from, to - 1) }
+  if from < to { jobs_only_grow(lines, from, to - 1) }
 }
 
 // If the jobs before this one don't cover the work that has arrived by a tick, it has arrived too.
 proof fn has_arrived(lines: [JobLine], id: TaskId, end: Ticks, index: Int, tick: Ticks) {
   spec own = lines.filter(line => line.task == id)
-  spec all = arrivals_before(own, end)
+  spec all = jobs_before(own, end)
 
   require tick < end, 0 <= index < all.size, work_of(all[..index]) < arrived_by(lines, id, tick)
 
   claim all[index].at <= tick
 
-  arrivals_bring_all_work(lines, id, tick + 1)
-  arrivals_grow(own, tick + 1, end)
+  jobs_bring_all_work(lines, id, tick + 1)
+  jobs_only_grow(own, tick + 1, end)
 }
 
 proof fn work_waits_for_arrival(run: Run, id: TaskId, index: Int) {
   spec history = run.processor().history
-  spec jobs = arrivals_before(run.activity.lines.filter(line => line.task == id), history.size)
+  spec jobs = jobs_before(run.activity.lines.filter(line => line.task == id), history.size)
   spec ran = ticks_run(history, id, :confidential)
 
   require id < run.processor().machine.tasks.size, 0 <= index < jobs.size

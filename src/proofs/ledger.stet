@@ -3,7 +3,7 @@ part of ledger
 // A new tick goes to the first job that can take it, and changes nothing for the jobs before that.
 proof fn tick_goes_to_first(
   subject: Subject,
-  jobs: [Arrival],
+  jobs: [Job],
   ran: [Ticks],
   first: Int,
   worked: Int,

@@ -4,8 +4,8 @@ part of queue
 proof fn jobs_between(lines: [JobLine], from: Place, to: Place) {
   require from.line <= lines.size, to.line <= lines.size, not is_before(to.at, to.line, from)
   decreases (to.at, to.line)
-  claim jobs_before(lines, from).is_prefix_of(jobs_before(lines, to))
-  claim if is_quiet(lines, from, to) { jobs_before(lines, from) == jobs_before(lines, to) }
+  claim jobs_ahead_of(lines, from).is_prefix_of(jobs_ahead_of(lines, to))
+  claim if is_quiet(lines, from, to) { jobs_ahead_of(lines, from) == jobs_ahead_of(lines, to) }
 
   if from == to { return }
   if to.line > 0 {
@@ -47,9 +47,9 @@ proof fn first_is_next(queue: Queue) {
 proof fn heap_has_first_job(queue: Queue) {
   spec lines = queue.lines
   claim if queue.heap.items().first() is some(next) and next.at < queue.end {
-    removed = jobs_before(lines, Place { at: next.at, line: next.line + 1 })
-    removed == jobs_before(lines, queue.front) + [arrival_of(queue.lines[next.line], next.at)]
-      and removed.is_prefix_of(arrivals_before(lines, queue.end))
+    removed = jobs_ahead_of(lines, Place { at: next.at, line: next.line + 1 })
+    removed == jobs_ahead_of(lines, queue.front) + [job_of(queue.lines[next.line], next.at)]
+      and removed.is_prefix_of(jobs_before(lines, queue.end))
   } else {
     queue.waiting().is_empty()
   }
@@ -68,9 +68,9 @@ proof fn next_job(lines: [JobLine], front: Place, next: Place, end: Ticks) {
   require arrives(lines[next.line], lines[next.line].at, next.at)
 
   spec after = Place { at: next.at, line: next.line + 1 }
-  claim jobs_before(lines, after)
-    == jobs_before(lines, front) + [arrival_of(lines[next.line], next.at)]
-  claim jobs_before(lines, after).is_prefix_of(arrivals_before(lines, end))
+  claim jobs_ahead_of(lines, after)
+    == jobs_ahead_of(lines, front) + [job_of(lines[next.line], next.at)]
+  claim jobs_ahead_of(lines, after).is_prefix_of(jobs_before(lines, end))
 
   jobs_between(lines, front, next)
   jobs_between(lines, after, Place { at: end, line: 0 })
@@ -81,7 +81,7 @@ proof fn no_next_job(lines: [JobLine], front: Place, end: Ticks) {
 
   require front.line <= lines.size, is_quiet(lines, front, last)
 
-  claim arrivals_before(lines, end).is_prefix_of(jobs_before(lines, front))
+  claim jobs_before(lines, end).is_prefix_of(jobs_ahead_of(lines, front))
 
   if is_before(end, 0, front) {
     jobs_between(lines, last, front)
