@@ -2,6 +2,7 @@
 import cli
 import io
 import system
+import ./assessment { Verdict, assess }
 import ./chart { Excerpt, Names }
 import ./deadlines { reaches_first_deadlines }
 import ./machine { Length, Ticks }
@@ -10,7 +11,7 @@ import ./readings
 import ./report
 import ./run { Policy, Run }
 import ./scenario { Scenario }
-import ./score { Score, was_missed }
+import ./score { was_missed }
 import ./scoreboard
 import ./workload { Activity }
 
@@ -43,6 +44,23 @@ data Deadlines {
 
 Options is cli.Cli { command as "COMMAND" }
 
+// How a command ended.
+type Ending = reported | judged(Verdict) | bad_input | lost_output
+
+table exit_code(ending: Ending) -> u8 {
+  :reported           => 0
+  :judged(:all_clear) => 0
+  :judged(:missed)    => 1
+  :bad_input          => 2
+  :lost_output        => 3
+  :judged(:too_short) => 4
+}
+
+// Scripts read the verdict from the exit code, so each verdict has to keep its own.
+claim exit_code(:judged(:all_clear)) == 0
+  and exit_code(:judged(:missed)) == 1
+  and exit_code(:judged(:too_short)) == 4
+
 // Something is wrong with the scenario, or with what the command line asks of it.
 data BadInput { message: Text }
 
@@ -57,7 +75,7 @@ fn activity_named(loaded: Scenario, name: Str) -> read Activity {
     else fail BadInput { message: "the scenario has no activity named {name}" }
 }
 
-fn compare(loaded: Scenario, first: Str, second: Str, options: Compare) {
+fn compare(loaded: Scenario, first: Str, second: Str, options: Compare) -> Ending {
   // The report is of the scenario's machine, and each activity's runs go under its own name.
   claim before report.render(comparison, _, _, names) {
     names.tasks == loaded.task_names
@@ -87,9 +105,10 @@ fn compare(loaded: Scenario, first: Str, second: Str, options: Compare) {
 
   names = Names { tasks: loaded.task_names, first, second }
   io.with_stdout(add => add(report.render(comparison, unprotected, protected, names)))
+  :reported
 }
 
-fn observe(loaded: Scenario, activity: Str, options: Observe) {
+fn observe(loaded: Scenario, activity: Str, options: Observe) -> Ending {
   // It runs the activity that was named, with protection unless that was turned off.
   claim before readings.each_stretch(observed, ticks, _) {
     ticks == options.ticks
@@ -108,64 +127,58 @@ fn observe(loaded: Scenario, activity: Str, options: Observe) {
       add("{loaded.task_names[stretch.task]} {stretch.first}-{stretch.last}\n")
     })
   })
+
+  :reported
 }
 
-// Returns the exit code.
-fn check_deadlines(loaded: Scenario, activity: Str, options: Deadlines) -> u8 {
-  // The report is of the scenario's machine and the activity that was named, under each policy.
-  claim before scoreboard.render(unprotected, protected, names, shifts, ticks_needed) {
+fn check_deadlines(loaded: Scenario, activity: Str, options: Deadlines) -> Ending {
+  // The report is of the scenario's machine and the activity that was named.
+  claim before scoreboard.render(reported, names) {
     names == loaded.task_names
-      and shifts == options.shifts
       and loaded.activities.get(activity) is some(named)
-      and unprotected.is_of(loaded.machine, :unprotected, named, options.ticks, shifts)
-      and protected.is_of(loaded.machine, :protected, named, options.ticks, shifts)
-      and ticks_needed == deadlines.ticks_needed(loaded.machine, named, options.ticks, shifts)
+      and reported.is_of(loaded.machine, named, options.ticks, options.shifts)
   }
 
   // It never gives the all-clear if a job missed its deadline with protection, nor a false alarm.
   claim if succeeds {
-    any scoreboard.render(_, protected, _, _, _) returned _ {
-      (result != 1) == every score in protected.scores { not score.outcomes.any(was_missed) }
+    any scoreboard.render(reported, _) returned _ {
+      (result != :judged(:missed))
+        == every score in reported.protected.scores { not score.outcomes.any(was_missed) }
     }
   }
 
   // With no miss, it gives the all-clear just if the run was long enough to tell.
-  claim if succeeds and result != 1 {
+  claim if succeeds and result != :judged(:missed) {
     loaded.activities.get(activity) is some(named)
       and if reaches_first_deadlines(loaded.machine, named, options.ticks, options.shifts) {
-        result == 0
+        result == :judged(:all_clear)
       } else {
-        result == 4
+        result == :judged(:too_short)
       }
   }
 
   chosen = activity_named(loaded, activity)
-  unprotected =
-    deadlines.measure(loaded.machine, :unprotected, chosen, options.ticks, options.shifts)
-  protected = deadlines.measure(loaded.machine, :protected, chosen, options.ticks, options.shifts)
-  needed = deadlines.ticks_needed(loaded.machine, chosen, options.ticks, options.shifts)
-  text = scoreboard.render(unprotected, protected, loaded.task_names, options.shifts, needed)
-  io.with_stdout(add => add(text))
-  if Score.total(protected.scores).missed > 0 { 1 } else if needed is none { 0 } else { 4 }
+  assessment = assess(loaded.machine, chosen, options.ticks, options.shifts)
+  io.with_stdout(add => add(scoreboard.render(assessment, loaded.task_names)))
+  :judged(assessment.verdict())
 }
 
-// Returns the exit code.
-fn execute(command: Command) -> u8 {
+fn execute(command: Command) -> Ending {
   match command {
     :compare(file, first, second, options) => compare(load(file), first, second, options)
     :observe(file, activity, options) => observe(load(file), activity, options)
-    :deadlines(file, activity, options) => return check_deadlines(load(file), activity, options)
+    :deadlines(file, activity, options) => check_deadlines(load(file), activity, options)
   }
-
-  0
 }
 
 fn main() -> u8 {
   options = cli.read<Options>("hush") catch e { return cli.report(e) }
-  execute(options.command) catch e {
+  exit_code(execute(options.command)) catch e {
     match e {
-      BadInput(bad) => io.report(2, "hush: {system.unquoted_line(bad.message)}")
-      io.Error(reason) => io.report(3, "hush: the output is incomplete: {reason}")
+      BadInput(bad) => io.report(exit_code(:bad_input), "hush: {system.unquoted_line(bad.message)}")
+      io.Error(reason) => {
+        io.report(exit_code(:lost_output), "hush: the output is incomplete: {reason}")
+      }
     }
   }
 }

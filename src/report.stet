@@ -5,7 +5,7 @@ import ./machine { TaskId }
 import ./pair { Comparison, Pair, Side }
 
 // Says whether ordinary tasks could tell the two activities apart, and where they first could.
-fn verdict(pair: Pair, names: Names) -> Text {
+fn differences(pair: Pair, names: Names) -> Text {
   ticks = pair.first.run.processor().now.with_noun("tick", "ticks")
   earliest = pair.earliest
     else return "ordinary tasks see the same schedule and clock readings for {ticks}.\n"
@@ -85,9 +85,9 @@ pub fn render(
 ) -> Text {
   machine = comparison.protected.first.run.processor().machine
   sections: List<Text> = [
-    "Without protection, {verdict(comparison.unprotected, names)}",
+    "Without protection, {differences(comparison.unprotected, names)}",
     chart.draw(unprotected, machine, names),
-    "With protection, {verdict(comparison.protected, names)}",
+    "With protection, {differences(comparison.protected, names)}",
     chart.draw(protected, machine, names),
     "{chart.legend}\n",
     time_table(comparison, names),

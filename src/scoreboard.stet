@@ -1,6 +1,6 @@
 // Puts the scores of an activity's jobs into a table and a few sentences.
 import unicode
-import ./deadlines { Results }
+import ./assessment { Assessment }
 import ./machine { Length }
 import ./run { Policy }
 import ./score { Score }
@@ -16,7 +16,7 @@ fn row(name: Str, policy: Policy, score: Score) -> List<Text> {
   ]
 }
 
-fn verdict(total: Score, names: [Text], shifts: Length) -> Text {
+fn misses(total: Score, names: [Text], shifts: Length) -> Text {
   first = total.first_miss else return "no deadline is missed."
   shift = if shifts > 1 { ", shift {first.shift}" } else { "" }
   "{total.missed.with_noun("deadline is", "deadlines are")} missed. "
@@ -28,14 +28,8 @@ fn length_warning(ticks_needed: Int?) -> Text {
   "The run is too short: it takes {ticks.with_commas()} ticks to reach every first deadline.\n"
 }
 
-// `ticks_needed` is none if the runs were long enough.
-pub fn render(
-  unprotected: Results,
-  protected: Results,
-  names: [Text],
-  shifts: Length,
-  ticks_needed: Int?,
-) -> Text {
+pub fn render(assessment: Assessment, names: [Text]) -> Text {
+  Assessment { unprotected, protected, shifts, ticks_needed } = assessment
   var rows: List<List<Text>> = [["task", "run", "jobs", "done", "missed", "slowest"]]
   for task, name in names {
     rows.push(row(name, :unprotected, unprotected.scores[task]))
@@ -43,7 +37,7 @@ pub fn render(
   }
 
   unicode.format_table(rows, [:left, :left, :right, :right, :right, :right])
-    + "\nWithout protection, {verdict(Score.total(unprotected.scores), names, shifts)}\n"
-    + "With protection, {verdict(Score.total(protected.scores), names, shifts)}\n"
+    + "\nWithout protection, {misses(Score.total(unprotected.scores), names, shifts)}\n"
+    + "With protection, {misses(Score.total(protected.scores), names, shifts)}\n"
     + length_warning(ticks_needed)
 }
