@@ -104,8 +104,9 @@ pub fn Pair.tick(edit self, busiest: Step) -> (Step, Step) {
   (first, second)
 }
 
-// The same two activities, without the protection and with it.
-pub data Comparison { unprotected: Pair, protected: Pair }
+// The same two activities on the same machine, without the protection and with it.
+pub type Comparison { pub readonly unprotected: Pair, pub readonly protected: Pair }
+  claim @unprotected.first.run.processor().machine == @protected.first.run.processor().machine
 
 // These are the two activities' runs on this machine, under each policy, for this many ticks.
 pub spec fn Comparison.is_of(
@@ -123,10 +124,8 @@ pub spec fn Comparison.is_of(
 
 // For each activity, how many fewer ticks its tasks ran for with protection than without.
 pub fn Comparison.shortfalls(self) -> (Int, Int) {
-  claim if @unprotected.first.run.processor().machine == @protected.first.run.processor().machine {
-    is_shortfall(result.0, @unprotected.first, @protected.first)
-      and is_shortfall(result.1, @unprotected.second, @protected.second)
-  }
+  claim is_shortfall(result.0, @unprotected.first, @protected.first)
+  claim is_shortfall(result.1, @unprotected.second, @protected.second)
 
   (
     shortfall(@unprotected.first, @protected.first),
@@ -135,10 +134,10 @@ pub fn Comparison.shortfalls(self) -> (Int, Int) {
 }
 
 fn shortfall(unprotected: Side, protected: Side) -> Int {
-  spec are_comparable = unprotected.run.processor().machine == protected.run.processor().machine
-    and unprotected.tally.counts_each_task(unprotected.run)
-    and protected.tally.counts_each_task(protected.run)
-  claim if are_comparable { is_shortfall(result, unprotected, protected) }
+  proved require unprotected.run.processor().machine == protected.run.processor().machine
+  proved require unprotected.tally.counts_each_task(unprotected.run)
+  proved require protected.tally.counts_each_task(protected.run)
+  claim is_shortfall(result, unprotected, protected)
 
   var total = 0
   for id, ran in unprotected.tally.ran { total += max(ran - protected.tally.ran[id], 0) }
