@@ -85,10 +85,6 @@ pub fn Processor.new(machine: Machine, switch: Ticks) -> Processor {
   }
 }
 
-pub fn Processor.has_budget(self, id: TaskId, kind: Kind) -> Bool {
-  id < @accounts.size and @machine.tasks[id].kind == kind and @accounts[id].left > 0
-}
-
 // `has_work` says which confidential tasks want to run. An ordinary task always wants to, until its
 // budget is gone.
 pub fn Processor.is_ready(self, id: TaskId, has_work: [Bool]) -> Bool {
@@ -97,11 +93,16 @@ pub fn Processor.is_ready(self, id: TaskId, has_work: [Bool]) -> Bool {
 
 pub spec fn Processor.allows(self, step: Step) -> Bool {
   match step {
-    :ordinary(id) => @has_budget(id, :ordinary) and @cleanup_owed == 0
-    :confidential(id) => @has_budget(id, :confidential)
+    :ordinary(id) => @can_run_as(id, :ordinary) and @cleanup_owed == 0
+    :confidential(id) => @can_run_as(id, :confidential)
     :cleanup => @cleanup_owed > 0
     :padding | :idle => true
   }
+}
+
+// There's such a task, of this kind, and it has budget left.
+spec fn Processor.can_run_as(self, id: TaskId, kind: Kind) -> Bool {
+  id < @accounts.size and @machine.tasks[id].kind == kind and @accounts[id].left > 0
 }
 
 pub fn Processor.cleanup_owed_after_work(self) -> Ticks { min(@cleanup_owed + 1, @switch) }
