@@ -65,7 +65,8 @@ test "with a long switch, every step is the model's, whenever the work arrives" 
     == model.steps_of(machine, :protected, activity, 150)
 }
 
-// The owner has settled that this stays.
+// The owner has settled that this stays, because a cure would pad ticks that nobody could notice,
+// or delay ordinary tasks more.
 test "a lower confidential task's late work can cost a higher one every second period" {
   tasks = [confidential(1, 10), ordinary(8, 20), confidential(3, 20)]
   machine = Machine { tasks, longest_switch: 3 }
