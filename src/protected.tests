@@ -1,57 +1,51 @@
 import ./machine { Kind, Task }
 import ./model
-import ./samples { confidential, letter, ordinary, work_at }
-
-fn schedule(machine: Machine, work: [Str], ticks: Int, switch: Ticks? = none) -> Text {
-  var kernel = Kernel(machine, switch else machine.longest_switch), letters = ""
-  for tick in 0..ticks { letters.push_char(letter(kernel.tick(work_at(work, tick)))) }
-  letters
-}
+import ./samples { confidential, ordinary, schedule }
 
 test "unused budget and the switch are padded for a lower priority" {
   machine = Machine { tasks: [confidential(3, 8), ordinary(2, 8)], longest_switch: 2 }
-  expect schedule(machine, ["", ""], 8) == "=====bb."
-  expect schedule(machine, ["x", ""], 8) == "A~===bb."
-  expect schedule(machine, ["xxx", ""], 8) == "AAA~~bb."
+  expect schedule(machine, :protected, ["", ""], 8) == "=====bb."
+  expect schedule(machine, :protected, ["x", ""], 8) == "A~===bb."
+  expect schedule(machine, :protected, ["xxx", ""], 8) == "AAA~~bb."
 }
 
 test "the switch is padded only to the cleanup that the budget could leave" {
   machine = Machine { tasks: [confidential(1, 8), ordinary(2, 8)], longest_switch: 5 }
-  expect schedule(machine, ["", ""], 8) == "==bb...."
+  expect schedule(machine, :protected, ["", ""], 8) == "==bb...."
 }
 
 test "other confidential work fills unused budget, and pays with its own" {
   tasks = [confidential(4, 12), ordinary(2, 12), confidential(2, 12)]
   machine = Machine { tasks, longest_switch: 1 }
-  expect schedule(machine, ["x", "", "xxxxxxxxxxxx"], 12) == "ACC~=bb....."
+  expect schedule(machine, :protected, ["x", "", "xxxxxxxxxxxx"], 12) == "ACC~=bb....."
 }
 
 test "confidential tasks keep their priorities" {
   machine = Machine { tasks: [confidential(2, 8), confidential(3, 8)], longest_switch: 1 }
-  expect schedule(machine, [".xxxxxxx", "xxxxxxxx"], 8) == "BAABB~.."
+  expect schedule(machine, :protected, [".xxxxxxx", "xxxxxxxx"], 8) == "BAABB~.."
 }
 
 test "nothing is padded if the confidential tasks fit between the ordinary ones" {
   machine = Machine { tasks: [ordinary(2, 8), confidential(3, 8)], longest_switch: 2 }
-  expect schedule(machine, ["", ""], 10) == "aa......aa"
-  expect schedule(machine, ["", "...xxxxx"], 10) == "aa.BBB~~aa"
+  expect schedule(machine, :protected, ["", ""], 10) == "aa......aa"
+  expect schedule(machine, :protected, ["", "...xxxxx"], 10) == "aa.BBB~~aa"
 }
 
 test "a higher priority is padded if it could preempt confidential work" {
   machine = Machine { tasks: [ordinary(1, 4), confidential(3, 8)], longest_switch: 2 }
-  expect schedule(machine, ["", ""], 8) == "a...==a."
-  expect schedule(machine, ["", "..xx"], 8) == "a.BB~~a."
+  expect schedule(machine, :protected, ["", ""], 8) == "a...==a."
+  expect schedule(machine, :protected, ["", "..xx"], 8) == "a.BB~~a."
 }
 
 test "late work waits if its cleanup would delay an ordinary task" {
   machine = Machine { tasks: [ordinary(2, 8), confidential(3, 8)], longest_switch: 2 }
-  expect schedule(machine, ["", ".....xxxxxx"], 11) == "aa...B~=aaB"
+  expect schedule(machine, :protected, ["", ".....xxxxxx"], 11) == "aa...B~=aaB"
 }
 
 test "a lower confidential task's cleanup delays a higher one, but never an ordinary one" {
   tasks = [confidential(1, 10), ordinary(1, 10), confidential(3, 10)]
   machine = Machine { tasks, longest_switch: 3 }
-  expect schedule(machine, ["..........xxxx", "", ".......xxx"], 14) == "==b....CC~~=bA"
+  expect schedule(machine, :protected, ["..........xxxx", "", ".......xxx"], 14) == "==b....CC~~=bA"
 }
 
 test "lower confidential work doesn't take the cleanup that an ordinary task is waiting for" {
@@ -60,40 +54,40 @@ test "lower confidential work doesn't take the cleanup that an ordinary task is 
 
   // If C took tick 10, there'd be no time to clean up after A at tick 12, and 13 would be padded.
   busy = "x".repeat(15)
-  expect schedule(machine, [busy, "", busy], 15) == "A~bA~bAC~A~~A~b"
+  expect schedule(machine, :protected, [busy, "", busy], 15) == "A~bA~bAC~A~~A~b"
 }
 
 test "a shorter switch never lets an ordinary task start sooner, even at full load" {
   machine = Machine { tasks: [confidential(4, 10), ordinary(2, 10)], longest_switch: 3 }
   busy = "x".repeat(10)
-  expect schedule(machine, [busy, ""], 10, switch: 3) == "AAAA~~~bb."
-  expect schedule(machine, [busy, ""], 10, switch: 1) == "AAAA~==bb."
-  expect schedule(machine, [busy, ""], 10, switch: 0) == "AAAA===bb."
+  expect schedule(machine, :protected, [busy, ""], 10, switch: 3) == "AAAA~~~bb."
+  expect schedule(machine, :protected, [busy, ""], 10, switch: 1) == "AAAA~==bb."
+  expect schedule(machine, :protected, [busy, ""], 10, switch: 0) == "AAAA===bb."
 }
 
 test "lower confidential work uses the time saved without a break" {
   tasks = [confidential(5, 12), ordinary(1, 12), confidential(4, 12)]
   machine = Machine { tasks, longest_switch: 5 }
   busy = "x".repeat(12)
-  expect schedule(machine, [busy, "", busy], 12, switch: 5) == "AAAAA~~~~~bC"
-  expect schedule(machine, [busy, "", busy], 12, switch: 3) == "AAAAACC~~~bC"
-  expect schedule(machine, [busy, "", busy], 12, switch: 1) == "AAAAACCCC~b."
-  expect schedule(machine, [busy, "", busy], 12, switch: 0) == "AAAAACCCC=b."
+  expect schedule(machine, :protected, [busy, "", busy], 12, switch: 5) == "AAAAA~~~~~bC"
+  expect schedule(machine, :protected, [busy, "", busy], 12, switch: 3) == "AAAAACC~~~bC"
+  expect schedule(machine, :protected, [busy, "", busy], 12, switch: 1) == "AAAAACCCC~b."
+  expect schedule(machine, :protected, [busy, "", busy], 12, switch: 0) == "AAAAACCCC=b."
 }
 
 test "with a shorter switch, late work goes on closer to an ordinary task's turn" {
   machine = Machine { tasks: [ordinary(2, 8), confidential(3, 8)], longest_switch: 2 }
-  expect schedule(machine, ["", ".....xxxxxx"], 11, switch: 1) == "aa...BB~aaB"
-  expect schedule(machine, ["", ".....xxxxxx"], 11, switch: 0) == "aa...BBBaaB"
+  expect schedule(machine, :protected, ["", ".....xxxxxx"], 11, switch: 1) == "aa...BB~aaB"
+  expect schedule(machine, :protected, ["", ".....xxxxxx"], 11, switch: 0) == "aa...BBBaaB"
 }
 
 test "with no ordinary task, late work runs at once" {
   machine = Machine { tasks: [confidential(4, 8)], longest_switch: 1000 }
-  expect schedule(machine, ["....xxxxxxxxxxxx"], 16) == "....AAAAAAAA~~~~"
+  expect schedule(machine, :protected, ["....xxxxxxxxxxxx"], 16) == "....AAAAAAAA~~~~"
 }
 
 test "a machine with no tasks idles" {
-  expect schedule(Machine { tasks: [], longest_switch: 2 }, [], 3) == "..."
+  expect schedule(Machine { tasks: [], longest_switch: 2 }, :protected, [], 3) == "..."
 }
 
 // The tests below judge whole runs by their steps alone, and use none of the kernel's counters.

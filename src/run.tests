@@ -1,30 +1,25 @@
 import ./drawn { Drawn }
 import ./model
-import ./samples { confidential, letter, ordinary }
-
-fn schedule(policy: Policy, lines: [JobLine]) -> Text {
-  machine = Machine { tasks: [confidential(2, 6), ordinary(2, 6)], longest_switch: 1 }
-  var run = Run(machine, policy, Activity { lines }), letters = ""
-  for _ in 0..18 { letters.push_char(letter(run.tick())) }
-  letters
-}
-
-test "a job that's larger than the budget carries on in the next period" {
-  lines = [JobLine { task: 0, at: 0, work: 3 }]
-  expect schedule(:unprotected, lines) == "AA~bb.A~bb..bb...."
-  expect schedule(:protected, lines) == "AA~bb.A~=bb.===bb."
-}
-
-test "a job can run in the tick in which it arrives" {
-  lines = [JobLine { task: 0, at: 1, work: 1, interval: 6 }]
-  expect schedule(:unprotected, lines) == "bA~b..bA~b..bA~b.."
-  expect schedule(:protected, lines) == "=A~bb.=A~bb.=A~bb."
-}
+import ./samples { confidential, letters, ordinary }
 
 fn steps_of(machine: Machine, policy: Policy, activity: Activity, ticks: Int) -> List<Step> {
   var run = Run(machine, policy, activity), steps = List<Step>()
   for _ in 0..ticks { steps.push(run.tick()) }
   steps
+}
+
+const two_tasks = Machine { tasks: [confidential(2, 6), ordinary(2, 6)], longest_switch: 1 }
+
+test "a job that's larger than the budget carries on in the next period" {
+  activity = Activity { lines: [JobLine { task: 0, at: 0, work: 3 }] }
+  expect letters(steps_of(two_tasks, :unprotected, activity, 18)) == "AA~bb.A~bb..bb...."
+  expect letters(steps_of(two_tasks, :protected, activity, 18)) == "AA~bb.A~=bb.===bb."
+}
+
+test "a job can run in the tick in which it arrives" {
+  activity = Activity { lines: [JobLine { task: 0, at: 1, work: 1, interval: 6 }] }
+  expect letters(steps_of(two_tasks, :unprotected, activity, 18)) == "bA~b..bA~b..bA~b.."
+  expect letters(steps_of(two_tasks, :protected, activity, 18)) == "=A~bb.=A~bb.=A~bb."
 }
 
 test "a task can use two periods' budgets back to back" {

@@ -1,6 +1,9 @@
 // Helpers for the tests of the schedulers.
-import ./machine { Length, Task }
-import ./processor { Step }
+import ./machine { Length, Machine, Task, Ticks }
+import ./processor { Processor, Step }
+import ./protected { Kernel }
+import ./run { Policy }
+import ./unprotected
 
 pub fn ordinary(budget: Length, period: Length) -> Task { Task { kind: :ordinary, budget, period } }
 
@@ -19,5 +22,26 @@ pub fn letter(step: Step) -> Char {
   }
 }
 
-// Reads a row of text for each task, which has an `x` at each tick in which the task has work.
-pub fn work_at(rows: [Str], tick: Int) -> List<Bool> { rows.map(row => row.get(tick) == 'x') }
+pub fn letters(steps: [Step]) -> Text { steps.map(step => "{letter(step)}").join("") }
+
+// The letters of a scheduler's steps. `work` has a row of text for each task, with an `x` at each
+// tick in which the task has work.
+pub fn schedule(
+  machine: Machine,
+  policy: Policy,
+  work: [Str],
+  ticks: Ticks,
+  switch: Ticks? = none,
+) -> Text {
+  work_by_tick = List.filled_by(ticks, tick => work.map(row => row.get(tick) == 'x'))
+  match policy {
+    :unprotected => {
+      var processor = Processor(machine, switch else machine.longest_switch)
+      letters(work_by_tick.map(has_work => unprotected.tick(edit processor, has_work)))
+    }
+    :protected => {
+      var kernel = Kernel(machine, switch else machine.longest_switch)
+      letters(work_by_tick.map(has_work => kernel.tick(has_work)))
+    }
+  }
+}
