@@ -94,17 +94,21 @@ test "a machine with no tasks idles" {
 
 type Small = Int where 1 <= it <= 9
 type Switch = Int where 0 <= it <= 4
-data Drawn { kind: Kind, budget: Small, period: Small, first_work: u64, second_work: u64 }
-type DrawnTasks = List<Drawn> where it.size <= 5
+
+// These drive the kernel in ways that no scenario can, and so that drawn.tests' Drawn can't. A
+// budget may be longer than its period, and work comes and goes in any tick, whether or not it was
+// done.
+data ErraticTask { kind: Kind, budget: Small, period: Small, first_work: u64, second_work: u64 }
+type ErraticTasks = List<ErraticTask> where it.size <= 5
 
 const run_length = 64  // Each bit of a `first_work` or a `second_work` is one tick.
 
-fn machine_of(drawn: [Drawn], longest_switch: Ticks) -> Machine {
+fn machine_of(drawn: [ErraticTask], longest_switch: Ticks) -> Machine {
   tasks = drawn.map(task => Task { kind: task.kind, budget: task.budget, period: task.period })
   Machine { tasks, longest_switch }
 }
 
-fn steps_of(machine: Machine, work: [u64], switch: Ticks? = none) -> List<Step> {
+fn kernel_steps(machine: Machine, work: [u64], switch: Ticks? = none) -> List<Step> {
   var kernel = Kernel(machine, switch else machine.longest_switch), steps = List<Step>()
   for tick in 0..run_length {
     steps.push(kernel.tick(work.map(bits => (bits >> tick) & 1 == 1)))
@@ -113,11 +117,11 @@ fn steps_of(machine: Machine, work: [u64], switch: Ticks? = none) -> List<Step> 
   steps
 }
 
-test "two activities look the same to ordinary tasks" (drawn: DrawnTasks, switch: Switch) {
+test "two activities look the same to ordinary tasks" (drawn: ErraticTasks, switch: Switch) {
   machine = machine_of(drawn, switch)
-  first = steps_of(machine, drawn.map(task => task.first_work))
+  first = kernel_steps(machine, drawn.map(task => task.first_work))
   for own_switch in 0..=switch {
-    second = steps_of(machine, drawn.map(task => task.second_work), own_switch)
+    second = kernel_steps(machine, drawn.map(task => task.second_work), own_switch)
     for tick in 0..run_length {
       if first[tick] is :ordinary(_) or second[tick] is :ordinary(_) {
         expect first[tick] == second[tick]
@@ -126,8 +130,8 @@ test "two activities look the same to ordinary tasks" (drawn: DrawnTasks, switch
   }
 }
 
-test "no period has more confidential work than its budget" (drawn: DrawnTasks, switch: Switch) {
-  steps = steps_of(machine_of(drawn, switch), drawn.map(task => task.first_work))
+test "no period has more confidential work than its budget" (drawn: ErraticTasks, switch: Switch) {
+  steps = kernel_steps(machine_of(drawn, switch), drawn.map(task => task.first_work))
   for id, task in drawn {
     for period in steps.chunks(task.period) {
       expect period.count(step => step == :confidential(id)) <= task.budget
@@ -136,30 +140,30 @@ test "no period has more confidential work than its budget" (drawn: DrawnTasks, 
 }
 
 test "ordinary tasks lose only what busy confidential ones would take" (
-  drawn: DrawnTasks,
+  drawn: ErraticTasks,
   switch: Switch,
 ) {
   machine = machine_of(drawn, switch)
   busiest = model.busiest_run(machine, run_length)
-  for tick, step in steps_of(machine, drawn.map(task => task.first_work)) {
+  for tick, step in kernel_steps(machine, drawn.map(task => task.first_work)) {
     if busiest[tick] is :ordinary(_) { expect step == busiest[tick] }
   }
 }
 
 test "protection changes nothing if every confidential task is always busy" (
-  drawn: DrawnTasks,
+  drawn: ErraticTasks,
   switch: Switch,
 ) {
   machine = machine_of(drawn, switch)
-  expect steps_of(machine, drawn.map(_ => u64.max_value()))
+  expect kernel_steps(machine, drawn.map(_ => u64.max_value()))
     == model.busiest_run(machine, run_length)
 }
 
 test "nothing is padded on a machine with only one kind of task" (
-  drawn: DrawnTasks,
+  drawn: ErraticTasks,
   kind: Kind,
   switch: Switch,
 ) {
-  machine = machine_of(drawn.map(task => Drawn { ..task, kind }), switch)
-  expect not steps_of(machine, drawn.map(task => task.first_work)).has(:padding)
+  machine = machine_of(drawn.map(task => ErraticTask { ..task, kind }), switch)
+  expect not kernel_steps(machine, drawn.map(task => task.first_work)).has(:padding)
 }
