@@ -1,10 +1,7 @@
 #!/bin/sh
 # Runs the built program, $PROGRAM, on a long run, many tasks, a wide chart and the largest numbers.
 set -e
-
-expect_text() {
-  grep -qF -- "$1" out || { echo "expected '$1', but got: $(tail -n 30 out | cut -c 1-200)"; exit 1; }
-}
+. "$(dirname "$0")/helpers.sh"
 
 cat > small <<'END'
 switch 2
@@ -15,13 +12,13 @@ activity vote
   job ballots at 0 work 2 every 10
 END
 
-"$PROGRAM" compare small quiet vote --ticks 20000000 --width 1000000 > out
-expect_text 'With protection, ordinary tasks see the same schedule and clock readings for 20,000,000'
-expect_text 'costs 10,000,000 idle ticks (50.0%) in quiet, and 2,000,000 idle ticks (10.0%) in vote.'
+expect_exit 0 "$PROGRAM" compare small quiet vote --ticks 20000000 --width 1000000
+expect_text out 'With protection, ordinary tasks see the same schedule and clock readings for 20,000,000'
+expect_text out 'costs 10,000,000 idle ticks (50.0%) in quiet, and 2,000,000 idle ticks (10.0%) in vote.'
 
 # No claim reaches the printing of a stretch, so check each line of a long listing.
 awk 'BEGIN { for (t = 0; t < 5000000; t += 10) printf "payroll %d-%d\n", t + 5, t + 6 }' > expected
-"$PROGRAM" observe small vote --ticks 5000000 > out
+expect_exit 0 "$PROGRAM" observe small vote --ticks 5000000
 cmp expected out
 
 awk 'BEGIN {
@@ -56,30 +53,29 @@ activity lighter switch $((most - 1))
   job ballots at 0 work 1000
 END
 
-"$PROGRAM" compare extreme quiet flood --ticks 100000 --width $most > out
-expect_text 'costs 99,999 idle ticks (100.0%) in quiet, and 0 idle ticks (0.0%) in flood.'
-expect_text 'tasks fall behind by 99,999 ticks in quiet, and 0 ticks in flood.'
-"$PROGRAM" compare extreme flood lighter --ticks 100000 > out
-expect_text 'and 97,999 idle ticks (98.0%) in lighter.'
+expect_exit 0 "$PROGRAM" compare extreme quiet flood --ticks 100000 --width $most
+expect_text out 'costs 99,999 idle ticks (100.0%) in quiet, and 0 idle ticks (0.0%) in flood.'
+expect_text out 'tasks fall behind by 99,999 ticks in quiet, and 0 ticks in flood.'
+expect_exit 0 "$PROGRAM" compare extreme flood lighter --ticks 100000
+expect_text out 'and 97,999 idle ticks (98.0%) in lighter.'
 
 # A miss exits with 1, and a run that's too short with 4. The table's spacing has its own tests.
 deadlines() {
   expected_code=$1
   shift
-  code=0
-  timeout 60 "$PROGRAM" deadlines "$@" > table || code=$?
-  [ $code = "$expected_code" ] || { echo "deadlines $*: exit code $code"; exit 1; }
-  tr -s ' ' < table > out
+  expect_exit "$expected_code" timeout 60 "$PROGRAM" deadlines "$@"
+  tr -s ' ' < out > squeezed
+  mv squeezed out
 }
 
 deadlines 1 extreme flood --ticks 20000000
-expect_text 'ballots protected 20,000,000 0 20,000,000 -'
-expect_text 'With protection, 20,000,000 deadlines are missed. First: ballots, arrived 0, due 1.'
-expect_text 'it takes 144,115,188,075,855,872 ticks to reach every first deadline.'
+expect_text out 'ballots protected 20,000,000 0 20,000,000 -'
+expect_text out 'With protection, 20,000,000 deadlines are missed. First: ballots, arrived 0, due 1.'
+expect_text out 'it takes 144,115,188,075,855,872 ticks to reach every first deadline.'
 
 deadlines 4 small vote --ticks 10 --shifts 1000000
-expect_text 'payroll protected 1,000,000 1,000,000 0 7'
-expect_text 'it takes 1,000,009 ticks to reach every first deadline.'
+expect_text out 'payroll protected 1,000,000 1,000,000 0 7'
+expect_text out 'it takes 1,000,009 ticks to reach every first deadline.'
 
 # The even tasks are the ordinary ones. In busy, some others get more work than they have budget for.
 deadlines 0 crowd quiet --ticks 50000 --shifts 2
@@ -94,8 +90,8 @@ awk 'BEGIN {
 }' > many
 
 deadlines 1 many many --ticks 600000
-expect_text 'ballots protected 400,000 300,000 399,000 300,000'
-expect_text 'With protection, 399,000 deadlines are missed. First: ballots, arrived 1000, due 2000.'
+expect_text out 'ballots protected 400,000 300,000 399,000 300,000'
+expect_text out 'With protection, 399,000 deadlines are missed. First: ballots, arrived 1000, due 2000.'
 
 # Each activity has its own switch, and the scenario's comes last.
 awk 'BEGIN {
@@ -104,13 +100,13 @@ awk 'BEGIN {
   print "switch 399999"
 }' > switches
 
-timeout 60 "$PROGRAM" compare switches a1 a399999 --ticks 5000000 > out
-expect_text 'With protection, ordinary tasks see the same schedule and clock readings for 5,000,000'
-expect_text 'costs 1,000,000 idle ticks (20.0%) in a1, and 0 idle ticks (0.0%) in a399999.'
+expect_exit 0 timeout 60 "$PROGRAM" compare switches a1 a399999 --ticks 5000000
+expect_text out 'With protection, ordinary tasks see the same schedule and clock readings for 5,000,000'
+expect_text out 'costs 1,000,000 idle ticks (20.0%) in a1, and 0 idle ticks (0.0%) in a399999.'
 
 sed '$s/.*/switch 200000/' switches > too-long
-deadlines 2 too-long a0 2> err
-grep -qF "line 400005: the activity's switch is longer" err
+deadlines 2 too-long a0
+expect_text err "line 400005: the activity's switch is longer"
 
 # Reading this takes well under a second, unless a line costs more for the lines above it. Each
 # part of a line is very long once, and then each kind of line comes many times.
@@ -128,5 +124,5 @@ awk 'BEGIN {
   for (i = 0; i < 200000; i++) print "activity a" i "\njob t" i, "at 0 work 1"
 }' > wordy
 
-timeout 20 "$PROGRAM" observe wordy quiet --ticks 3 > out || { echo "wordy: exit code $?"; exit 1; }
-expect_text 'payroll 2-2'
+expect_exit 0 timeout 20 "$PROGRAM" observe wordy quiet --ticks 3
+expect_text out 'payroll 2-2'
