@@ -23,6 +23,7 @@ None.
 
 ### Scheduling
 - In SPEC.md, an ordinary task "could otherwise have noticed" if there's some confidential activity which it could have told from this one. So a tick is padded even if the other run of a pair happens not to use it either.
+- A protected run is the same as the busiest run until a confidential task has no work in its turn, or that run cleans up in saved time.
 - A job that arrives at a tick can run in that tick.
 - Cleanup is the kernel's time. A budget counts only the ticks in which the task itself runs.
 - The kernel cleans up whenever it has nothing else to do, even without protection, so an ordinary task that's released later doesn't wait for it.

@@ -98,6 +98,12 @@ test "only white space may follow a carriage return in a comment" {
   expect problem_with("activity\rx\r# a note") is none
 }
 
+test "a Unicode line separator doesn't end a comment" {
+  separator = each("\u{85}", "\u{2028}", "\u{2029}")
+  text = "{sample}\nactivity x # a note{separator}job wählen at 0 work 1"
+  expect parse(text).activities["x"].lines == []
+}
+
 test "a job may end with a deadline, after any interval" {
   lines = "activity due\njob wählen at 1 work 2 within 3\njob wählen at 4 work 5 every 6 within 7"
   expect parse("{sample}\n{lines}").activities["due"].lines == [

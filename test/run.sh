@@ -18,7 +18,7 @@ for activity in quiet vote; do
   diff expected out
 done
 
-# The README's examples.
+# What the README says of the scenarios that it links to.
 example="$(dirname "$0")/../examples/office.txt"
 expect_exit 0 "$PROGRAM" compare "$example" holiday strike-vote
 expect_text out 'Without protection, ordinary tasks see a difference in 469 of 1,000 ticks.'
