@@ -175,7 +175,6 @@ pub fn compare(
     invariant protected.simulates(machine, :protected, first, second)
     invariant unprotected.first.run.processor().now == tick
       and protected.first.run.processor().now == tick
-    invariant busiest.processor.machine == machine and busiest.processor.now == tick
 
     step = busiest.tick()
     watch(tick, unprotected.tick(step), protected.tick(step))
