@@ -1,7 +1,7 @@
 // The *busiest run* is what the unprotected scheduler does when every confidential task always has
 // work, and the switch is the machine's longest. It depends only on the declarations, so ordinary
 // tasks learn nothing from being given its ticks.
-import ./machine { Machine }
+import ./machine { Machine, Ticks }
 import ./processor { Processor, Step, cleanup_owed_after }
 import ./unprotected
 
@@ -47,15 +47,22 @@ pub fn BusiestRun.tick(edit self) -> Step {
   unprotected.tick(edit @processor, @all_busy)
 }
 
-// Plays the next tick, unless it's an ordinary task's.
-pub fn BusiestRun.tick_unless_ordinary(edit self) {
+// Plays up to `most` ticks, but stops before one that's an ordinary task's.
+pub fn BusiestRun.play_until_ordinary(edit self, most: Ticks) {
   spec start = (old @processor)
-  claim @processor.machine == start.machine
-  claim @processor.now
-    == start.now + if busiest_step(start.machine, start.now) is :ordinary(_) { 0 } else { 1 }
+  claim @processor.machine == start.machine and start.now <= @processor.now <= start.now + most
+  claim every tick in start.now..@processor.now {
+    busiest_step(start.machine, tick) is not :ordinary(_)
+  }
 
-  step = unprotected.next_step(@processor, @all_busy)
-  if step is not :ordinary(_) { @processor.execute(step) }
+  claim @processor.now == start.now + most
+    or busiest_step(start.machine, @processor.now) is :ordinary(_)
+
+  for _ in 0..most {
+    step = unprotected.next_step(@processor, @all_busy)
+    if step is :ordinary(_) { return }
+    @processor.execute(step)
+  }
 }
 
 // The busiest run has no ordinary tick until it has had time for the cleanup that's owed.

@@ -11,7 +11,10 @@ test "the busiest run can be made to wait at its next ordinary tick" {
   // The steps are AAA~~bb.
   machine = Machine { tasks: [confidential(3, 8), ordinary(2, 8)], longest_switch: 2 }
   var busiest = BusiestRun(machine)
-  for _ in 0..8 { busiest.tick_unless_ordinary() }
+  busiest.play_until_ordinary(most: 2)
+  expect busiest.processor.now == 2
+
+  busiest.play_until_ordinary(most: 8)
   expect busiest.processor.now == 5
   expect busiest.tick() == :ordinary(1)
 }

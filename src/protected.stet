@@ -62,8 +62,7 @@ pub fn Kernel.tick(edit self, has_work: [Bool]) -> Step {
   claim situation.keeps_priorities(result)
 
   // Cleanup grows by at most one tick in each tick, so two steps keep the scout far enough ahead.
-  @scout.tick_unless_ordinary()
-  @scout.tick_unless_ordinary()
+  @scout.play_until_ordinary(most: 2)
 
   gap = @scout.processor.now - @processor.now
 
